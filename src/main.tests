@@ -1,0 +1,22 @@
+// These tests run the real main on a simulated machine.
+import server/scenarios { CommandResult, run_command }
+
+// Runs a test's commands on a machine whose file s.txt holds the scenario.
+fn with_scenario(scenario: Str, scene: fn()) {
+  scenarios.run(main, autostart: false, files: [("s.txt", scenario)], scene)
+}
+
+test "a bad option is a usage error" with scenarios {
+  with_scenario("register ash 1\n", () => {
+    expect run_command("--workers 0 s.txt")
+      == CommandResult { exit_code: 2, stderr: "usage: --workers takes a number from 1 to 16\n" }
+    expect run_command("'--a\nb' s.txt").stderr.lines().size == 1
+  })
+}
+
+test "a scenario that can't be read is missing" with scenarios {
+  path = each("none.txt", ".")
+  with_scenario("", () => {
+    expect run_command(path) == CommandResult { exit_code: 3, stderr: "missing: {path}\n" }
+  })
+}
