@@ -3,6 +3,7 @@
 pub type Workers = Int where 1 <= it <= 16
 pub type Tries = Int where 1 <= it <= 9
 pub type DeadlineMs = Int where 1 <= it <= 3_600_000
+pub type Page = Int where 1 <= it <= 9999
 
 // What the command line's options set.
 pub data Limits { workers: Workers = 4, deadline_ms: DeadlineMs = 5000, tries: Tries = 3 }
