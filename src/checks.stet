@@ -9,6 +9,8 @@ pub type State = waiting | running | pass | reject | error | cancelled
 // A join's page is the lower of its two. `calls` counts the calls begun on its current scans.
 pub data Check { kind: Kind, page: Page, state: State = :waiting, calls: Size = 0 }
 
+pub data CheckId { kind: Kind, page: Page }
+
 // Resets the checks that read the scan of `page`.
 pub fn invalidate(page: Page, checks: [Check]) -> List<Check> {
   // P1: the look of that page and the joins that include it become `waiting 0`, in their places,
