@@ -4,6 +4,7 @@
 import io
 import system { unquoted_line }
 import ./options
+import ./scenario
 
 const bad_usage: u8 = 2
 const bad_scenario: u8 = 3
@@ -15,8 +16,12 @@ fn main() -> u8 {
   }
 
   path = arguments[arguments.size - 1]
-  _ = io.reader("{path}").read_all() catch _ {
+  file = io.reader("{path}").read_all() catch _ {
     return io.report(bad_scenario, "missing: {unquoted_line(path)}")
+  }
+
+  _ = scenario.parse(file) catch e {
+    return io.report(bad_scenario, "malformed: line {e.line_number}")
   }
 
   0

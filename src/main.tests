@@ -20,3 +20,9 @@ test "a scenario that can't be read is missing" with scenarios {
     expect run_command(path) == CommandResult { exit_code: 3, stderr: "missing: {path}\n" }
   })
 }
+
+test "a malformed scenario prints only its line number" with scenarios {
+  with_scenario("register ash 1\nbatch soon ok ash:1:a1\n", () => {
+    expect run_command("s.txt") == CommandResult { exit_code: 3, stderr: "malformed: line 2\n" }
+  })
+}
