@@ -18,6 +18,25 @@ pub data Script {
   stop: Duration? = none,
 }
 
+// Each of these consumes the next line for its call, or gives the default once there's none left.
+pub fn Script.next_batch(edit self) -> Reply<FeedAnswer> {
+  @batches.pop_front() else :after(0s, :end)
+}
+
+pub fn Script.next_look(edit self, scan: Str) -> Reply<CheckAnswer> {
+  @looks.get(scan)?.pop_front() else :after(0s, :pass)
+}
+
+pub fn Script.next_join(edit self, first: Str, second: Str) -> Reply<CheckAnswer> {
+  @joins.get((first, second))?.pop_front() else :after(0s, :pass)
+}
+
+pub fn Script.next_publish(edit self, name: Str) -> Reply<PublishAnswer> {
+  @publishes.get(name)?.pop_front() else :after(0s, :published)
+}
+
+pub fn Script.stop_delay(self) -> Duration { @stop else forever }
+
 pub data Scenario { registers: Map<Text, Page> = Map(), script: Script = Script {} }
 
 pub data Malformed { line_number: Int }
