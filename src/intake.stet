@@ -1,0 +1,161 @@
+// The state of a run, and the rules for changing it. Nothing here waits or reads a clock. The
+// runner makes the calls, and reports how each one ended.
+import ./checks { CheckId, State }
+import ./judging { Events }
+import ./limits { Limits, Page }
+import ./outside { CheckAnswer, Delivery, FeedAnswer }
+import ./register { Register }
+import ./schedule { Queue }
+
+// A call that takes up a slot.
+pub type Call = look(scan: Text) | join(first: Text, second: Text)
+
+// What a slot does once its call has ended.
+pub type AfterCall = retry | done
+
+// An `abandoned` slot's call is no longer wanted, but counts as under way until it has returned.
+type Slot = free | checking(name: Text, id: CheckId) | abandoned
+
+pub data Counts { accepted: Int = 0, repeated: Int = 0, refused: Int = 0 }
+
+data Place { name: Text, page: Page }
+
+pub type Intake {
+  pub readonly registers: Map<Text, Register>,
+  pub readonly counts: Counts = Counts {},
+  pub readonly events: Events = Events {},
+  limits: Limits,
+  slots: List<Slot>,
+  ready: Queue = Queue.new(),
+  // where each scan was accepted, even if it's since been replaced
+  places: Map<Text, Place> = Map(),
+  feed_failures: Int = 0,  // in a row
+}
+
+// `declared` gives each register's number of pages.
+pub fn Intake.new(declared: Map<Text, Page>, limits: Limits) -> Intake {
+  Intake {
+    registers: Map.of_pairs(declared.map((name, pages) => (name, Register.new(pages)))),
+    limits,
+    slots: List.filled(limits.workers, Slot.free),
+  }
+}
+
+// The feed
+
+pub fn Intake.is_reading_feed(self) -> Bool {
+  not (@events.feed_ended or @events.feed_lost or @events.stopped)
+}
+
+// Takes the outcome of a feed call (R2, R3). One that passed its deadline has `failed`.
+pub fn Intake.finish_feed_call(edit self, answer: FeedAnswer) {
+  if not @is_reading_feed() { return }
+  match answer {
+    :batch(deliveries) => {
+      @feed_failures = 0
+      for delivery in deliveries { @deliver(delivery) }
+    }
+    :failed => {
+      @feed_failures += 1
+      @events.feed_lost = @feed_failures == @limits.tries
+    }
+    :end => @events.feed_ended = true
+  }
+}
+
+fn Intake.deliver(edit self, delivery: Delivery) {
+  place = @place_for(delivery) else {
+    @counts.refused += 1
+    return
+  }
+
+  if @places.get(delivery.scan) is some(earlier) {
+    if earlier == place { @counts.repeated += 1 } else { @counts.refused += 1 }
+    return
+  }
+
+  @counts.accepted += 1
+  @places[delivery.scan] = place
+  @put_scan(place.name, place.page, delivery.scan)
+}
+
+// Returns none if there's no such register or page.
+fn Intake.place_for(self, delivery: Delivery) -> Place? {
+  register = try @registers.get(delivery.name)
+  page = try Page.of(delivery.page)
+  if page <= register.pages { Place { name: delivery.name, page } } else { none }
+}
+
+// Withdraws the work on the page's old scan, if it had one, and starts over with the new (R5).
+fn Intake.put_scan(edit self, name: Str, page: Page, scan: Str) {
+  for id in @register(name).checks_of(page) {
+    _ = @ready.remove(:check(name, id))
+    for edit slot in @slots {
+      if slot is :checking(slot_name, slot_id) and slot_id == id and slot_name == name {
+        slot = :abandoned
+      }
+    }
+  }
+
+  @register(name).put_scan(page, scan)
+  @queue_ready_checks(name, page)
+}
+
+fn Intake.queue_ready_checks(edit self, name: Str, page: Page) {
+  for id in @register(name).checks_of(page) {
+    if @register(name).is_ready(id) { @ready.add(:check(name, id)) }
+  }
+}
+
+fn Intake.register(self, name: Str) -> edit Register {
+  @registers.get(name) else panic("work is only done for a declared register")
+}
+
+// The slots
+
+// Gives a free slot the least ready item (R6), and counts its call as begun.
+pub fn Intake.start_call(edit self, slot: Int) -> Call? {
+  require 0 <= slot < @slots.size and @slots[slot] is :free
+
+  item = try @ready.next(@slots.count(other => other is not :free), @limits.workers)
+  _ = @ready.remove(item)
+  :check(name, id) = item else panic("only checks are queued")
+  @slots[slot] = :checking(name, id)
+  @register(name).begin_call(id)
+  check_call(@register(name), id)
+}
+
+fn check_call(register: Register, id: CheckId) -> Call {
+  first = register.scans.get(id.page) else panic("a ready check has its scans")
+  match id.kind {
+    :look => :look(first)
+    :join => :join(first, register.scans.get(id.page + 1) else panic("a ready join has both scans"))
+  }
+}
+
+// Whether the slot's call should be cancelled.
+pub fn Intake.is_abandoned(self, slot: Int) -> Bool { @slots[slot] is :abandoned }
+
+// Takes the outcome of the slot's check call (R7). One that passed its deadline has `failed`.
+pub fn Intake.finish_check(edit self, slot: Int, answer: CheckAnswer) -> AfterCall {
+  :checking(name, id) = copy @slots[slot] else {
+    @slots[slot] = :free  // The call was abandoned, so its answer is discarded.
+    return :done
+  }
+
+  if answer is :failed and @register(name).check(id).calls < @limits.tries {
+    @register(name).begin_call(id)
+    return :retry
+  }
+
+  @slots[slot] = :free
+  @register(name).settle(id, final_state(answer))
+  @queue_ready_checks(name, id.page)
+  :done
+}
+
+table final_state(last_answer: CheckAnswer) -> State {
+  :pass   => :pass
+  :reject => :reject
+  :failed => :error
+}

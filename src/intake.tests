@@ -1,0 +1,73 @@
+import ./checks { Check }
+
+// A run with the registers ash and bay, which have three pages and one.
+fn two_registers(workers: Int = 4, tries: Int = 3) -> Intake {
+  Intake.new(Map<Text, Page>.of_pairs([("bay", 1), ("ash", 3)]), Limits { workers, tries })
+}
+
+fn Intake.receive(edit self, deliveries: [(Str, Int, Str)]) {
+  @finish_feed_call(:batch(deliveries.map(((name, page, scan)) => Delivery { name, page, scan })))
+}
+
+fn Intake.look_at(self, name: Str, page: Page) -> (State, Int) {
+  check = @register(name).check(CheckId { kind: :look, page })
+  (check.state, check.calls)
+}
+
+test "a scan belongs to the page that first accepted it" {
+  var intake = two_registers()
+  intake.receive([("ash", 0, "a"), ("ash", 4, "a"), ("cob", 1, "a"), ("ash", 999_999, "a")])
+  expect intake.counts == Counts { refused: 4 }
+
+  intake.receive([
+    ("ash", 1, "a"),
+    ("ash", 1, "b"),
+    ("ash", 1, "a"),
+    ("ash", 2, "a"),
+    ("bay", 1, "b"),
+  ])
+  expect intake.counts == Counts { accepted: 2, repeated: 1, refused: 6 }
+  expect intake.start_call(0) == :look("b")
+  expect intake.start_call(1) is none
+}
+
+test "only failures in a row lose the feed" {
+  var intake = two_registers(tries: 2)
+  intake.finish_feed_call(:failed)
+  intake.receive([])
+  intake.finish_feed_call(:failed)
+  expect intake.is_reading_feed()
+  intake.finish_feed_call(:failed)
+  expect intake.events == Events { feed_lost: true }
+}
+
+test "a join that becomes ready goes before a later register's look" {
+  var intake = two_registers(workers: 1)
+  intake.receive([("bay", 1, "z"), ("ash", 2, "b"), ("ash", 1, "a")])
+  for call in [Call.look("a"), :look("b"), :join("a", "b"), :look("z")] {
+    expect intake.start_call(0) == call
+    expect intake.finish_check(0, :pass) == :done
+  }
+}
+
+test "a check is an error after T calls" {
+  var intake = two_registers(tries: 2)
+  intake.receive([("bay", 1, "z")])
+  _ = intake.start_call(0)
+  expect intake.finish_check(0, :failed) == :retry
+  expect intake.finish_check(0, :failed) == :done
+  expect intake.look_at("bay", 1) == (:error, 2)
+}
+
+test "a late answer about a replaced scan is discarded" {
+  var intake = two_registers()
+  intake.receive([("ash", 1, "a"), ("bay", 1, "old")])
+  _ = intake.start_call(0)
+  expect intake.start_call(1) == :look("old")
+  intake.receive([("bay", 1, "new")])
+  expect intake.is_abandoned(1) and not intake.is_abandoned(0)
+
+  expect intake.start_call(2) == :look("new")
+  expect intake.finish_check(1, each(:pass, :reject, :failed)) == :done
+  expect intake.look_at("bay", 1) == (:running, 1)
+}
