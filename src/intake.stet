@@ -1,20 +1,22 @@
 // The state of a run, and the rules for changing it. Nothing here waits or reads a clock. The
 // runner makes the calls, and reports how each one ended.
 import ./checks { CheckId, State }
-import ./judging { Events }
+import ./judging { Events, Hold }
 import ./limits { Limits, Page }
-import ./outside { CheckAnswer, Delivery, FeedAnswer }
+import ./outside { CheckAnswer, Delivery, FeedAnswer, PublishAnswer }
 import ./register { Register }
 import ./schedule { Queue }
 
 // A call that takes up a slot.
-pub type Call = look(scan: Text) | join(first: Text, second: Text)
+pub type Call = look(scan: Text) | join(first: Text, second: Text) | publish(name: Text)
+
+pub type Status = published | failed | unknown | held(Hold)
 
 // What a slot does once its call has ended.
 pub type AfterCall = retry | done
 
 // An `abandoned` slot's call is no longer wanted, but counts as under way until it has returned.
-type Slot = free | checking(name: Text, id: CheckId) | abandoned
+type Slot = free | checking(name: Text, id: CheckId) | publishing(name: Text) | abandoned
 
 pub data Counts { accepted: Int = 0, repeated: Int = 0, refused: Int = 0 }
 
@@ -22,11 +24,13 @@ data Place { name: Text, page: Page }
 
 pub type Intake {
   pub readonly registers: Map<Text, Register>,
+  pub readonly statuses: Map<Text, Status> = Map(),
   pub readonly counts: Counts = Counts {},
   pub readonly events: Events = Events {},
   limits: Limits,
   slots: List<Slot>,
   ready: Queue = Queue.new(),
+  publish_calls: Map<Text, Int> = Map(),
   // where each scan was accepted, even if it's since been replaced
   places: Map<Text, Place> = Map(),
   feed_failures: Int = 0,  // in a row
@@ -40,6 +44,9 @@ pub fn Intake.new(declared: Map<Text, Page>, limits: Limits) -> Intake {
     slots: List.filled(limits.workers, Slot.free),
   }
 }
+
+// Whether all work is done (R12).
+pub fn Intake.is_done(self) -> Bool { not @is_reading_feed() and @statuses.size == @registers.size }
 
 // The feed
 
@@ -60,6 +67,10 @@ pub fn Intake.finish_feed_call(edit self, answer: FeedAnswer) {
       @events.feed_lost = @feed_failures == @limits.tries
     }
     :end => @events.feed_ended = true
+  }
+
+  if not @is_reading_feed() {
+    for name in @registers.keys() { @judge_if_settled(name) }
   }
 }
 
@@ -119,10 +130,18 @@ pub fn Intake.start_call(edit self, slot: Int) -> Call? {
 
   item = try @ready.next(@slots.count(other => other is not :free), @limits.workers)
   _ = @ready.remove(item)
-  :check(name, id) = item else panic("only checks are queued")
-  @slots[slot] = :checking(name, id)
-  @register(name).begin_call(id)
-  check_call(@register(name), id)
+  match item {
+    :check(name, id) => {
+      @slots[slot] = :checking(name, id)
+      @register(name).begin_call(id)
+      check_call(@register(name), id)
+    }
+    :publish(name) => {
+      @slots[slot] = :publishing(name)
+      @publish_calls[name] = 1
+      :publish(name)
+    }
+  }
 }
 
 fn check_call(register: Register, id: CheckId) -> Call {
@@ -151,6 +170,7 @@ pub fn Intake.finish_check(edit self, slot: Int, answer: CheckAnswer) -> AfterCa
   @slots[slot] = :free
   @register(name).settle(id, final_state(answer))
   @queue_ready_checks(name, id.page)
+  @judge_if_settled(name)
   :done
 }
 
@@ -158,4 +178,49 @@ table final_state(last_answer: CheckAnswer) -> State {
   :pass   => :pass
   :reject => :reject
   :failed => :error
+}
+
+// Judging and publishing
+
+// Judges the register if the feed is over and it has no check ready or running (R9).
+fn Intake.judge_if_settled(edit self, name: Str) {
+  if @is_reading_feed() or @ready.has_check_for(name) { return }
+  if @slots.any(slot => slot is :checking(slot_name, _) and slot_name == name) { return }
+  @judge(name)
+}
+
+fn Intake.judge(edit self, name: Str) {
+  match @register(name).judge(@events) {
+    :held(reason) => @statuses[name] = :held(reason)
+    :publishable => @ready.add(:publish(name))
+    :too_early => panic("a register is only judged when no more can happen to it")
+  }
+}
+
+// Takes the outcome of the slot's publish call, which is none if it didn't answer in time.
+pub fn Intake.finish_publish(edit self, slot: Int, answer: PublishAnswer?) -> AfterCall {
+  :publishing(name) = copy @slots[slot] else panic("a publish call is never abandoned")
+  edit calls = @publish_calls.get(name) else panic("the call was counted when it began")
+  status = publish_status(answer, calls, @limits.tries, @events.stopped) else {
+    calls += 1
+    return :retry
+  }
+
+  @slots[slot] = :free
+  @statuses[name] = status
+  :done
+}
+
+// The status that a publish call leaves (R10, R11), or none if it's to be retried.
+fn publish_status(answer: PublishAnswer?, calls: Int, tries: Int, is_stopped: Bool) -> Status? {
+  // A call that may have published the register is never repeated, nor reported as a failure.
+  claim if result is none or result == :failed { answer == :failed }
+  claim (result == :published) == (answer == :published)
+  claim (result is none) == (answer == :failed and calls < tries and not is_stopped)
+
+  match answer {
+    none => :unknown
+    some(:published) => :published
+    some(:failed) => if calls < tries and not is_stopped { none } else { :failed }
+  }
 }

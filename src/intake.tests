@@ -71,3 +71,39 @@ test "a late answer about a replaced scan is discarded" {
   expect intake.finish_check(1, each(:pass, :reject, :failed)) == :done
   expect intake.look_at("bay", 1) == (:running, 1)
 }
+
+// A run whose feed has ended, with bay's publish call under way in slot 1 and a look of ash's in 0.
+fn publishing_bay() -> Intake {
+  var intake = two_registers(tries: 2)
+  intake.receive([("ash", 1, "a"), ("bay", 1, "z")])
+  _ = intake.start_call(0)
+  _ = intake.start_call(1)
+  _ = intake.finish_check(1, :pass)
+  expect intake.start_call(1) is none
+
+  intake.finish_feed_call(:end)
+  expect intake.start_call(1) == :publish("bay")
+  intake
+}
+
+test "each register is judged when its own checks have settled" {
+  var intake = publishing_bay()
+  expect intake.finish_publish(1, :published) == :done
+  expect intake.statuses == Map<Text, Status>.of_pairs([("bay", :published)])
+  expect not intake.is_done()
+
+  _ = intake.finish_check(0, :reject)
+  expect intake.statuses.get("ash") == :held(:missing)
+  expect intake.is_done()
+}
+
+test "a publish is retried after a failure, but not after its deadline" {
+  var intake = publishing_bay()
+  expect intake.finish_publish(1, :failed) == :retry
+  expect intake.finish_publish(1, :failed) == :done
+  expect intake.statuses.get("bay") == :failed
+
+  intake = publishing_bay()
+  expect intake.finish_publish(1, none) == :done
+  expect intake.statuses.get("bay") == :unknown
+}

@@ -54,6 +54,11 @@ pub fn Queue.add(edit self, take item: Item) { _ = @items.put(rank(item), item) 
 // Returns whether the item was there.
 pub fn Queue.remove(edit self, item: Item) -> Bool { @items.remove(rank(item)) is not none }
 
+pub fn Queue.has_check_for(self, name: Str) -> Bool {
+  var from_name = @items.iter().at_least(Rank { is_publish: false, name })
+  from_name.next() is some(entry) and entry.value is :check(found, _) and found == name
+}
+
 // Returns the item that should start now, if any.
 pub fn Queue.next(self, under_way: Size, workers: Workers) -> Item? {
   // P3 holds of the whole queue, though `choose` is only shown its head.
