@@ -224,3 +224,22 @@ fn publish_status(answer: PublishAnswer?, calls: Int, tries: Int, is_stopped: Bo
     some(:failed) => if calls < tries and not is_stopped { none } else { :failed }
   }
 }
+
+// Stopping
+
+// Cancels the checks, and holds every register whose publishing hasn't begun (R11).
+pub fn Intake.stop(edit self) {
+  if @events.stopped or @is_done() { return }
+  @events.stopped = true
+  @ready = Queue.new()
+
+  for slot in 0..@slots.size {
+    :checking(name, id) = copy @slots[slot] else continue
+    @register(name).settle(id, :cancelled)
+    @slots[slot] = :abandoned
+  }
+
+  for name in @registers.keys() {
+    if not @publish_calls.has(name) { @judge(name) }
+  }
+}

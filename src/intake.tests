@@ -107,3 +107,41 @@ test "a publish is retried after a failure, but not after its deadline" {
   expect intake.finish_publish(1, none) == :done
   expect intake.statuses.get("bay") == :unknown
 }
+
+test "a stop cancels checks, but hears out a publish without retrying it" {
+  var intake = publishing_bay()
+  intake.stop()
+  expect intake.is_abandoned(0) and not intake.is_abandoned(1)
+  expect intake.finish_check(0, :pass) == :done
+  expect intake.look_at("ash", 1) == (:cancelled, 1)
+  expect not intake.is_done()
+
+  expect intake.finish_publish(1, :failed) == :done
+  expect intake.statuses == Map<Text, Status>.of_pairs([("ash", :held(:stopped)), ("bay", :failed)])
+}
+
+test "a stop replaces an earlier judgement" {
+  var intake = publishing_bay()
+  _ = intake.finish_check(0, :pass)
+  expect intake.statuses.get("ash") == :held(:missing)
+  intake.stop()
+  expect intake.statuses.get("ash") == :held(:stopped)
+}
+
+test "after a stop, nothing starts and a late batch is discarded" {
+  var intake = two_registers()
+  intake.receive([("ash", 1, "a")])
+  intake.stop()
+  intake.receive([("ash", 2, "b")])
+  expect intake.start_call(0) is none
+  expect intake.counts == Counts { accepted: 1 }
+  expect intake.is_done()
+}
+
+test "a stop that comes after all work is done is ignored" {
+  var intake = two_registers()
+  intake.finish_feed_call(:end)
+  intake.stop()
+  expect not intake.events.stopped
+  expect intake.statuses.get("ash") == :held(:missing)
+}
