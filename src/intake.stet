@@ -48,6 +48,9 @@ pub fn Intake.new(declared: Map<Text, Page>, limits: Limits) -> Intake {
 // Whether all work is done (R12).
 pub fn Intake.is_done(self) -> Bool { not @is_reading_feed() and @statuses.size == @registers.size }
 
+// Moves the state out of the port that holds it, which saves copying it.
+pub fn Intake.hand_over(edit self) -> Intake { replace(edit self, Intake.new(Map(), @limits)) }
+
 // The feed
 
 pub fn Intake.is_reading_feed(self) -> Bool {

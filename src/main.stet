@@ -4,14 +4,19 @@
 import io
 import system { unquoted_line }
 import ./options
-import ./scenario
+import ./outside { Outside }
+import ./player { Lines, Player }
+import ./report
+import ./runner
+import ./scenario { Scenario }
 
 const bad_usage: u8 = 2
 const bad_scenario: u8 = 3
+const lost_output: u8 = 101
 
 fn main() -> u8 {
   arguments = Env.args()
-  _ = options.parse(arguments.map(argument => "{argument}")) catch e {
+  limits = options.parse(arguments.map(argument => "{argument}")) catch e {
     return io.report(bad_usage, "usage: {unquoted_line(e.reason)}")
   }
 
@@ -20,9 +25,14 @@ fn main() -> u8 {
     return io.report(bad_scenario, "missing: {unquoted_line(path)}")
   }
 
-  _ = scenario.parse(file) catch e {
+  Scenario { registers, script } = scenario.parse(file) catch e {
     return io.report(bad_scenario, "malformed: line {e.line_number}")
   }
 
-  0
+  intake = with Lines = script, Outside = Player {} { runner.run(registers, limits) }
+  io.with_stdout(add => report.write(intake, add)) catch e {
+    return io.report(lost_output, "the report is incomplete: {e}")
+  }
+
+  report.exit_code(intake)
 }

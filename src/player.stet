@@ -6,7 +6,7 @@ import ./scenario { Reply, Script }
 // The lines that no call has consumed yet.
 pub shared port Lines = Script { next_batch, next_look, next_join, next_publish, stop_delay }
 
-pub type Player {}
+pub data Player {}
 
 pub Player is Outside {
   fn read_feed(self) -> Outside.read_feed { :ok(play(Lines.next_batch()) else return :canceled) }

@@ -1,0 +1,114 @@
+// Makes a run's calls: one task reads the feed, one works in each slot, and one waits for a stop.
+//
+// Tasks switch only at waits. No task waits between asking the Desk what to do and beginning that
+// call, so the Desk's state is never stale, and a cancel can't slip in before the call.
+import tasks { Notify }
+import ./intake { AfterCall, Call, Intake }
+import ./limits { Limits, Page }
+import ./outside { Outside }
+
+shared port Desk = Intake {
+  is_done,
+  is_reading_feed,
+  finish_feed_call,
+  start_call,
+  is_abandoned,
+  finish_check,
+  finish_publish,
+  stop,
+  hand_over,
+}
+
+type Runner {
+  deadline: Duration,
+  changed: Notify,  // An item may be ready, or all work may be done.
+  cancel_feed: Notify,
+  cancel_slot: List<Notify>,
+}
+
+// Runs until all work is done, and returns the final state.
+pub fn run(registers: Map<Text, Page>, limits: Limits) -> Intake {
+  runner = Runner {
+    deadline: Duration.from_ms(limits.deadline_ms),
+    changed: Notify.new(),
+    cancel_feed: Notify.new(),
+    cancel_slot: List.filled_by(limits.workers, _ => Notify.new()),
+  }
+
+  with Desk = Intake.new(registers, limits) {
+    _ = tasks.race(() => runner.work(), () => runner.stop_after(wait_for_operator))
+    Desk.hand_over()
+  }
+}
+
+fn Runner.work(self) {
+  _ = tasks.all(
+    () => @read_feed(),
+    () => tasks.each_index(@cancel_slot.size, slot => @work_in(slot)),
+  )
+}
+
+fn Runner.read_feed(self) {
+  while Desk.is_reading_feed() {
+    outcome = @call(@cancel_feed, () => Outside.read_feed())
+    Desk.finish_feed_call(if take outcome is :ok(answer) { answer } else { :failed })
+    @cancel_abandoned_calls()
+    @changed.wake_all()
+  }
+}
+
+fn Runner.work_in(self, slot: Int) {
+  while not Desk.is_done() {
+    call = Desk.start_call(slot) else {
+      if @changed.wait() is not :woke { panic("only calls are cancelled, and never a slot's task") }
+      continue
+    }
+
+    while @attempt(slot, call) is :retry {}
+    @changed.wake_all()
+  }
+}
+
+fn Runner.attempt(self, slot: Int, call: Call) -> AfterCall {
+  cancel = @cancel_slot[slot]
+  match call {
+    :look(scan) => {
+      outcome = @call(cancel, () => Outside.look(scan))
+      Desk.finish_check(slot, if outcome is :ok(answer) { answer } else { :failed })
+    }
+    :join(first, second) => {
+      outcome = @call(cancel, () => Outside.join(first, second))
+      Desk.finish_check(slot, if outcome is :ok(answer) { answer } else { :failed })
+    }
+    :publish(name) => {
+      outcome = tasks.limit_waits(@deadline, () => Outside.publish(name))
+      Desk.finish_publish(slot, if outcome is :ok(answer) { answer } else { none })
+    }
+  }
+}
+
+// Makes a call that gives up at its deadline (R8), or when `cancel` is woken.
+fn Runner.call<T>(self, cancel: Notify, operation: fn() -> T) -> T {
+  tasks.cancel_on_wake(cancel, () => tasks.limit_waits(@deadline, operation))
+}
+
+fn Runner.cancel_abandoned_calls(self) {
+  for slot, cancel in @cancel_slot {
+    if Desk.is_abandoned(slot) { cancel.wake_all() }
+  }
+}
+
+// Stops the run if `wait_for_request` returns true. It then waits to be cancelled, since ending
+// would win the race and cancel the publish calls.
+fn Runner.stop_after(self, wait_for_request: fn() -> Bool) {
+  if wait_for_request() {
+    Desk.stop()
+    @cancel_feed.wake_all()
+    @cancel_abandoned_calls()
+    @changed.wake_all()
+  }
+
+  _ = tasks.sleep(forever)
+}
+
+fn wait_for_operator() -> Bool { Outside.wait_for_operator() is :stop }
