@@ -2,7 +2,9 @@
 //
 // Takes in scans of burial registers, checks them, and publishes the registers that pass.
 import io
+import sockets { SignalQueue }
 import system { unquoted_line }
+import ./limits { Limits }
 import ./options
 import ./outside { Outside }
 import ./player { Lines, Player }
@@ -25,11 +27,19 @@ fn main() -> u8 {
     return io.report(bad_scenario, "missing: {unquoted_line(path)}")
   }
 
+  // The signals stay caught while the report is printed, since a later stop is ignored.
+  sockets.receive_signals([:int, :term], signals => play(file, limits, signals))
+}
+
+fn play(file: [u8], limits: Limits, signals: SignalQueue) -> u8 {
   Scenario { registers, script } = scenario.parse(file) catch e {
     return io.report(bad_scenario, "malformed: line {e.line_number}")
   }
 
-  intake = with Lines = script, Outside = Player {} { runner.run(registers, limits) }
+  intake = with Lines = script, Outside = Player {} {
+    runner.run(registers, limits, () => signals.next() is not none)
+  }
+
   io.with_stdout(add => report.write(intake, add)) catch e {
     return io.report(lost_output, "the report is incomplete: {e}")
   }

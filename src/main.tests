@@ -1,5 +1,6 @@
 // These tests run the real main on a simulated machine.
-import server/scenarios { CommandResult, run_command }
+import tasks
+import server/scenarios { CommandResult, run_command, start_command }
 
 // Runs a test's commands on a machine whose file s.txt holds the scenario.
 fn with_scenario(scenario: Str, scene: fn()) {
@@ -188,4 +189,31 @@ test "deliveries are accepted, repeated or refused" with scenarios {
     deliveries: accepted 2, repeated 2, refused 2
     """
   expect_report("", scenario, 0, report)
+}
+
+test "a signal stops the run, and later ones are ignored" with scenarios {
+  scenario = """
+    register ash 1
+    register bay 1
+    batch 0 ok ash:1:a1 bay:1:b1
+    look b1 0 silence
+    publish ash 3000 ok
+    """
+  report = """
+    ash: published
+      page 1 a1 pass 1
+    bay: held stopped
+      page 1 b1 cancelled 1
+    deliveries: accepted 2, repeated 0, refused 0
+
+    """
+  with_scenario(scenario, () => {
+    process = start_command("s.txt")
+    _ = tasks.sleep(1s)
+    process.signal(each(:int, :term))
+    _ = tasks.sleep(1s)
+    process.signal(each(:int, :term))
+    expect process.wait_for_exit(1200ms) == 4
+    expect process.stdout() == report
+  })
 }

@@ -1,4 +1,4 @@
-// Makes a run's calls: one task reads the feed, one works in each slot, and one waits for a stop.
+// Makes a run's calls: one task reads the feed, one works in each slot, and two wait for a stop.
 //
 // Tasks switch only at waits. No task waits between asking the Desk what to do and beginning that
 // call, so the Desk's state is never stale, and a cancel can't slip in before the call.
@@ -26,8 +26,13 @@ type Runner {
   cancel_slot: List<Notify>,
 }
 
-// Runs until all work is done, and returns the final state.
-pub fn run(registers: Map<Text, Page>, limits: Limits) -> Intake {
+// Runs until all work is done, and returns the final state. `wait_for_signal` returns true at a
+// signal to stop, and false if it's cancelled first.
+pub fn run(
+  registers: Map<Text, Page>,
+  limits: Limits,
+  wait_for_signal: concurrent fn() -> Bool,
+) -> Intake {
   runner = Runner {
     deadline: Duration.from_ms(limits.deadline_ms),
     changed: Notify.new(),
@@ -36,7 +41,11 @@ pub fn run(registers: Map<Text, Page>, limits: Limits) -> Intake {
   }
 
   with Desk = Intake.new(registers, limits) {
-    _ = tasks.race(() => runner.work(), () => runner.stop_after(wait_for_operator))
+    _ = tasks.race(
+      () => runner.work(),
+      () => runner.stop_after(wait_for_operator),
+      () => runner.stop_after(wait_for_signal),
+    )
     Desk.hand_over()
   }
 }
