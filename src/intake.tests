@@ -1,4 +1,7 @@
-import ./checks { Check }
+import random
+import ./model { Model }
+import ./report
+import ./samples { pick }
 
 // A run with the registers ash and bay, which have three pages and one.
 fn two_registers(workers: Int = 4, tries: Int = 3) -> Intake {
@@ -144,4 +147,77 @@ test "a stop that comes after all work is done is ignored" {
   intake.stop()
   expect not intake.events.stopped
   expect intake.statuses.get("ash") == :held(:missing)
+}
+
+// A run and its model, with the call that the run has under way in each slot.
+type Pair { intake: Intake, model: Model, calls: List<Call?> }
+
+// Frees the abandoned slots with a late answer, fills the free ones, and compares them all.
+fn Pair.fill_slots(edit self) {
+  for slot in 0..@calls.size {
+    if @intake.is_abandoned(slot) {
+      expect @intake.finish_check(slot, :reject) == :done
+      @calls[slot] = none
+    }
+
+    if @calls[slot] is none { @calls[slot] = @intake.start_call(slot) }
+    expect @model.fill(slot) == @calls[slot].map(call => match call {
+      :look(scan) => "look {scan}"
+      :join(first, second) => "join {first} {second}"
+      :publish(name) => "publish {name}"
+    })
+  }
+}
+
+fn Pair.feed_answers(edit self, answer: FeedAnswer) {
+  @intake.finish_feed_call(answer)
+  @model.feed_answers(answer)
+}
+
+fn Pair.answer_in(edit self, slot: Int, edit rng: random.Rng) {
+  call = copy @calls[slot] else return
+  after = if call is :publish(_) {
+    answer = pick<PublishAnswer?>(edit rng, [:published, :failed, :failed, none])
+    @model.publish_answers(slot, answer)
+    @intake.finish_publish(slot, answer)
+  } else {
+    answer =
+      pick<CheckAnswer>(edit rng, [:pass, :pass, :pass, :pass, :pass, :failed, :failed, :reject])
+    @model.check_answers(slot, answer)
+    @intake.finish_check(slot, answer)
+  }
+
+  if after is :done { @calls[slot] = none }
+}
+
+test "events in any order give the model's calls and report" (seed: u64) {
+  var rng = random.new(seed)
+  for _ in 0..20 {
+    limits = Limits { workers: 1 + rng.below(4), tries: 1 + rng.below(3) }
+    var pair = Pair {
+      intake: Intake.new(samples.declared(), limits),
+      model: Model.new(samples.registers, limits.workers, limits.tries),
+      calls: List.filled(limits.workers, none),
+    }
+
+    while not pair.model.is_done() {
+      match rng.below(60) {
+        0 => {
+          pair.intake.stop()
+          pair.model.stop()
+        }
+        1..=4 => pair.feed_answers(:end)
+        5..=7 => pair.feed_answers(:failed)
+        8..=15 => pair.feed_answers(:batch(samples.batch(edit rng)))
+        16..=21 => pair.feed_answers(:batch(samples.whole_batch()))
+        else => pair.answer_in(rng.below(limits.workers), edit rng)
+      }
+
+      pair.fill_slots()
+      expect pair.intake.is_done() == pair.model.is_done()
+    }
+
+    expect report.text_of(pair.intake) == pair.model.report()
+    expect report.exit_code(pair.intake) == pair.model.exit_code()
+  }
 }

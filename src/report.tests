@@ -1,7 +1,7 @@
 import ./limits { Limits, Page }
 import ./outside { Delivery }
 
-fn text_of(intake: Intake) -> Text {
+pub fn text_of(intake: Intake) -> Text {
   var output = List<u8>()
   write(intake, piece => output.extend(piece))
   output.utf8_lossy()
