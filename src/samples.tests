@@ -26,3 +26,43 @@ pub fn whole_batch() -> List<Delivery> {
     List.filled_by(pages, i => Delivery { name, page: i + 1, scan: "{name}{i + 1}" })
   })
 }
+
+// A scenario with no stop. `story` decides what each call answers, and `timing` how long it takes,
+// which is at most `max_ms`.
+pub fn scenario_text(story: u64, timing: u64, max_ms: Int) -> Text {
+  var rng = random.new(story), clock = random.new(timing), text = ""
+  for (name, pages) in registers { text.add("register {name} {pages}\n") }
+
+  for _ in 0..1 + rng.below(5) {
+    deliveries = if rng.below(2) == 0 { whole_batch() } else { batch(edit rng) }
+    listed = deliveries.map(it => " {it.name}:{it.page}:{it.scan}").join("")
+    end = if rng.below(5) == 0 { pick<Str>(edit rng, ["fail", "silence"]) } else { "ok{listed}" }
+    text.add("batch {delay(edit clock, max_ms)} {end}\n")
+  }
+
+  usual = whole_batch()
+  for _ in 0..rng.below(12) {
+    at = rng.below(usual.size - 1)
+    call = pick<Text>(edit rng, [
+      "look {scan(edit rng)}",
+      "look {usual[at].scan}",
+      "join {usual[at].scan} {usual[at + 1].scan}",
+    ])
+    end = pick<Str>(edit rng, ["pass", "pass", "pass", "reject", "fail", "silence"])
+    text.add("{call} {delay(edit clock, max_ms)} {end}\n")
+  }
+
+  for _ in 0..rng.below(9) {
+    (name, _) = pick(edit rng, registers)
+    end = pick<Str>(edit rng, ["ok", "fail", "fail", "silence"])
+    text.add("publish {name} {delay(edit clock, max_ms)} {end}\n")
+  }
+
+  text
+}
+
+// Leans toward the extremes and toward ties.
+fn delay(edit rng: Rng, max_ms: Int) -> Int {
+  any_delay = rng.below(max_ms + 1)
+  pick(edit rng, [0, max_ms / 2, max_ms, any_delay])
+}

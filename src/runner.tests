@@ -1,0 +1,188 @@
+// Whole runs in simulated time, with a spy between the runner and the scenario's player.
+import sim
+import ./limits { Tries, Workers }
+import ./model { Model }
+import ./player { Lines, Player }
+import ./report
+import ./samples
+import ./scenario { Reply, Script }
+
+const deadline_ms = 1000
+
+// One check or publish call, with its times from the start of the run.
+data Span { call: Call, began: Duration, ended: Duration = forever, was_answered: Bool = false }
+
+data Trace { start: MonotonicTime, spans: List<Span> = [], under_way: Int = 0, peak: Int = 0 }
+
+shared port Tracing = Trace { begin, end, snapshot }
+
+fn Trace.begin(edit self, call: Call) -> Int {
+  @under_way += 1
+  @peak = max(@peak, @under_way)
+  @spans.push(Span { call, began: Clock.monotonic() - @start })
+  @spans.size - 1
+}
+
+fn Trace.end(edit self, index: Int, was_answered: Bool) {
+  @under_way -= 1
+  @spans[index].ended = Clock.monotonic() - @start
+  @spans[index].was_answered = was_answered
+}
+
+fn Trace.snapshot(self) -> Trace { self }
+
+data Spy {}
+
+Spy is Outside {
+  forward read_feed, wait_for_operator
+
+  fn look(self, scan: Str) -> Outside.look {
+    index = Tracing.begin(:look(scan))
+    outcome = Outside.look(scan)
+    Tracing.end(index, outcome is :ok(_))
+    outcome
+  }
+
+  fn join(self, first: Str, second: Str) -> Outside.join {
+    index = Tracing.begin(:join(first, second))
+    outcome = Outside.join(first, second)
+    Tracing.end(index, outcome is :ok(_))
+    outcome
+  }
+
+  fn publish(self, name: Str) -> Outside.publish {
+    index = Tracing.begin(:publish(name))
+    outcome = Outside.publish(name)
+    Tracing.end(index, outcome is :ok(_))
+    outcome
+  }
+}
+
+data Outcome { intake: Intake, trace: Trace, took: Duration }
+
+fn run_spied(text: Str, workers: Workers, tries: Tries) -> Outcome {
+  sim.set_max_delay(0ms)
+  parsed = scenario.parse(text)
+  start = Clock.monotonic()
+  with Lines = copy parsed.script,
+      Tracing = Trace { start },
+      Outside = Player {},
+      Outside = Spy {} {
+    intake = run(parsed.registers, Limits { workers, deadline_ms, tries }, () => false)
+    Outcome { intake, trace: Tracing.snapshot(), took: Clock.monotonic() - start }
+  }
+}
+
+fn answer_of<T>(take reply: Reply<T>) -> T? {
+  if take reply is :after(_, answer) { answer } else { none }
+}
+
+// The model's report if the whole feed is read first, and the calls are then made one by one.
+fn untimed_report(take script: Script, tries: Tries) -> Text {
+  var model = Model.new(samples.registers, 1, tries)
+  for _ in 0..=script.batches.size {
+    model.feed_answers(answer_of(script.next_batch()) else :failed)
+  }
+
+  while model.fill(0) is some(call) {
+    match call.words().list() {
+      ["look", scan] => model.check_answers(0, answer_of(script.next_look(scan)) else :failed)
+      ["join", a, b] => model.check_answers(0, answer_of(script.next_join(a, b)) else :failed)
+      ["publish", name] => model.publish_answers(0, answer_of(script.next_publish(name)))
+      else => panic("the model has no other calls")
+    }
+  }
+
+  model.report()
+}
+
+test "P4: neither the delays nor W change the report" (
+  story: u64,
+  timing: u64,
+  workers: Workers,
+  tries: Tries,
+) {
+  instant = scenario.parse(samples.scenario_text(story, 0, 0))
+  outcome = run_spied(samples.scenario_text(story, timing, deadline_ms - 200), workers, tries)
+  expect report.text_of(outcome.intake) == untimed_report(instant.script, tries)
+}
+
+fn expect_p5(trace: Trace, workers: Workers) {
+  expect trace.peak <= workers and trace.under_way == 0
+  for index, span in trace.spans {
+    if span.call is :publish(_) and not span.was_answered {
+      expect trace.spans[index + 1..].all(later => later.call != span.call)
+    }
+  }
+}
+
+test "P5: at most W calls are under way, and no publish follows a late one" (
+  story: u64,
+  timing: u64,
+  workers: Workers,
+  tries: Tries,
+) {
+  outcome = run_spied(samples.scenario_text(story, timing, deadline_ms + 200), workers, tries)
+  expect_p5(outcome.trace, workers)
+}
+
+test "P6: after a stop, only the publishes under way are waited for" (
+  story: u64,
+  workers: Workers,
+  tries: Tries,
+) {
+  text = samples.scenario_text(story, story, deadline_ms + 200)
+  unstopped = run_spied(text, workers, tries)
+
+  // The stops come as each call begins, which is a tie, and just after.
+  for span in unstopped.trace.spans {
+    for stop in [span.began, span.began + 1ms] {
+      outcome = run_spied("{text}stop {stop.ms()}", workers, tries)
+      expect_p5(outcome.trace, workers)
+      expect outcome.trace.spans.all(it => it.began <= stop)
+      expect outcome.intake.events.stopped or stop >= unstopped.took
+
+      publishes = outcome.trace.spans.filter(it => it.call is :publish(_))
+      expect publishes.all(it => it.was_answered or (it.ended - it.began).ms() == deadline_ms)
+      expect outcome.took <= stop or publishes.any(it => it.ended == outcome.took)
+      expect (outcome.took - stop).ms() <= deadline_ms
+    }
+  }
+}
+
+test "slots, the feed and the operator all work at the same time" {
+  outcome = run_spied(
+    """
+      register ash 3
+      batch 100 ok ash:1:a ash:2:b ash:3:c
+      batch 200 ok ash:1:d
+      look a 0 silence
+      look b 400 fail
+      look b 100 pass
+      look d 50 pass
+      look c 2000 pass
+      stop 1500
+      """,
+    2,
+    3,
+  )
+  expect outcome.trace.spans.map(span => (span.call, span.began.ms(), span.ended.ms())) == [
+    (:look("a"), 100, 300),
+    (:look("b"), 100, 500),
+    (:look("d"), 300, 350),
+    (:look("c"), 350, 1350),
+    (:look("b"), 500, 600),
+    (:join("d", "b"), 600, 600),
+    (:look("c"), 1350, 1350),
+    (:join("b", "c"), 1350, 1350),
+    (:publish("ash"), 1350, 1350),
+  ]
+  expect outcome.took == 1350ms
+}
+
+test "the order in which tasks run doesn't change the report" {
+  text = samples.scenario_text(each(1, 2, 3), 0, 0)
+  outcome = simulate(only: [], () => run_spied(text, 3, 2))
+  expect_p5(outcome.trace, 3)
+  expect report.text_of(outcome.intake) == untimed_report(scenario.parse(text).script, 2)
+}
