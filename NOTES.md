@@ -14,3 +14,8 @@
 
 ## Other rules
 - An option and its value are two arguments. Before SCENARIO, any other argument that starts with `-` is an unknown option, including `--help`, `--` and `--workers=2`.
+- Signals count as a stop from the moment that SCENARIO has been read. Before then they end the program as usual, so it can be interrupted while it waits for a pipe.
+- A stop or a signal that comes after all work is done changes nothing, and the report is printed whole.
+- A call whose MS is 0 always meets its deadline.
+- Control characters in an error's path or reason are escaped, so that it stays one line.
+- If the report can't be written, the program says so on standard error and exits with 101. A closed pipe ends it with 141.
