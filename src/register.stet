@@ -30,6 +30,7 @@ pub fn Register.put_scan(edit self, page: Page, take scan: Text) {
   require page <= @pages
 
   // P1 holds of all the register's checks, though `invalidate` is only shown the page's own.
+  // The last page begins no join.
   claim every id: CheckId {
     if id.kind is :look or id.page < @pages {
       if includes(id.kind, id.page, page) {

@@ -64,6 +64,7 @@ test "the first line that breaks the format is named" {
     "register b 0",
     "register b 10000",
     "register b",
+    "register b 01",
     "register ash 1",
     "stop 1",
     "batch 0",
