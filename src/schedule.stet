@@ -47,14 +47,35 @@ pub type Queue { items: SortedMap<Rank, Item> = SortedMap.new() }
   claim @items.is_valid()
   claim every entry in @items.entries() { entry.key == rank(entry.value) }
 
-pub fn Queue.new() -> Queue { Queue {} }
+// Whether the item is in the queue.
+pub spec fn Queue.has(self, item: Item) -> Bool {
+  opaque
+  @items.has(rank(item))
+}
 
-pub fn Queue.add(edit self, take item: Item) { _ = @items.put(rank(item), item) }
+pub fn Queue.new() -> Queue {
+  claim every item: Item { not result.has(item) }
+
+  Queue {}
+}
+
+pub fn Queue.add(edit self, take item: Item) {
+  claim every other: Item { @has(other) == (other == old item or (old self).has(other)) }
+
+  _ = @items.put(rank(item), item)
+}
 
 // Returns whether the item was there.
-pub fn Queue.remove(edit self, item: Item) -> Bool { @items.remove(rank(item)) is not none }
+pub fn Queue.remove(edit self, item: Item) -> Bool {
+  claim result == (old self).has(item)
+  claim every other: Item { @has(other) == (other != item and (old self).has(other)) }
+
+  @items.remove(rank(item)) is not none
+}
 
 pub fn Queue.has_check_for(self, name: Str) -> Bool {
+  claim result == any id: CheckId { @has(:check(name, id)) }
+
   var from_name = @items.iter().at_least(Rank { is_publish: false, name })
   from_name.next() is some(entry) and entry.value is :check(found, _) and found == name
 }
@@ -62,10 +83,10 @@ pub fn Queue.has_check_for(self, name: Str) -> Bool {
 // Returns the item that should start now, if any.
 pub fn Queue.next(self, under_way: Size, workers: Workers) -> Item? {
   // P3 holds of the whole queue, though `choose` is only shown its head.
-  claim (result is not none) == (@items.entries().size > 0 and under_way < workers)
+  claim (result is not none) == (under_way < workers and any item: Item { @has(item) })
   claim if result is some(chosen) {
-    (any entry in @items.entries() { entry.value == chosen }) and every entry in @items.entries() {
-      entry.value == chosen or goes_before(chosen, entry.value)
+    @has(chosen) and every item: Item {
+      if @has(item) { item == chosen or goes_before(chosen, item) }
     }
   }
 
