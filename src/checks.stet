@@ -38,6 +38,14 @@ pub spec fn includes(kind: Kind, first: Int, page: Int) -> Bool {
   }
 }
 
+// Whether a register of this many pages has that check. Its last page begins no join.
+pub spec fn is_within(id: CheckId, pages: Int) -> Bool {
+  match id.kind {
+    :look => id.page <= pages
+    :join => id.page < pages
+  }
+}
+
 test "a replacement resets its look and both of its joins" {
   passed = [
     Check { kind: :join, page: 3, state: :pass, calls: 1 },

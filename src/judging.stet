@@ -1,5 +1,5 @@
 // Decides whether a register may be published, and if not, why.
-import ./checks { Check, CheckId, Kind, State }
+import ./checks { Check, CheckId, Kind, State, is_within }
 import ./limits { Page }
 
 pub table Hold | text: Str {
@@ -31,6 +31,19 @@ pub fn judge(
       and every page in 1..=pages { present.has(page) and has_passed(checks, :look, page) }
       and every page in 1..pages { has_passed(checks, :join, page) })
 
+  // R9 and R11: a register is held for the first reason that fits.
+  spec has_ended = not events.stopped and not events.feed_lost and events.feed_ended
+  spec is_whole = every page in 1..=pages { present.has(page) }
+  spec has_reject = any _, check in checks { check.state is :reject }
+  spec has_error = any _, check in checks { check.state is :error }
+  claim (result == :held(:stopped)) == events.stopped
+  claim (result == :held(:feed_lost)) == (not events.stopped and events.feed_lost)
+  claim (result == :held(:missing)) == (has_ended and not is_whole)
+  claim if every id, _ in checks { is_within(id, pages) } {  // Register claims that this is so.
+    (result == :held(:rejected)) == (has_ended and is_whole and has_reject)
+      and (result == :held(:error)) == (has_ended and is_whole and not has_reject and has_error)
+  }
+
   if events.stopped { return :held(:stopped) }
   if events.feed_lost { return :held(:feed_lost) }
   if not events.feed_ended { return :too_early }
@@ -61,6 +74,6 @@ fn state_of(checks: Map<CheckId, Check>, kind: Kind, page: Page) -> State {
   checks.get(CheckId { kind, page })?.state else :waiting
 }
 
-pub spec fn has_passed(checks: Map<CheckId, Check>, kind: Kind, page: Page) -> Bool {
+pub spec fn has_passed(checks: Map<CheckId, Check>, kind: Kind, page: Int) -> Bool {
   checks.get(CheckId { kind, page }) is some(check) and check.state is :pass
 }

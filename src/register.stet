@@ -1,5 +1,5 @@
 // One register's current scans and their checks.
-import ./checks { Check, CheckId, State, includes, invalidate }
+import ./checks { Check, CheckId, State, includes, invalidate, is_within }
 import ./judging { Events, Verdict, has_passed }
 import ./limits { Page }
 
@@ -10,6 +10,19 @@ pub type Register {
   checks: Map<CheckId, Check> = Map(),
 }
   claim every id, check in @checks { check.kind == id.kind and check.page == id.page }
+  claim every id, _ in @checks { is_within(id, @pages) }
+  claim every page, _ in @scans { page <= @pages }
+
+  // R4: no check has begun without what it needs.
+  claim every id, check in @checks { check.state is :waiting or has_inputs(id, @scans, @checks) }
+
+// A look needs its page, and a join needs both of its looks to have passed.
+spec fn has_inputs(id: CheckId, scans: Map<Page, Text>, checks: Map<CheckId, Check>) -> Bool {
+  match id.kind {
+    :look => scans.has(id.page)
+    :join => has_passed(checks, :look, id.page) and has_passed(checks, :look, id.page + 1)
+  }
+}
 
 pub fn Register.new(pages: Page) -> Register { Register { pages } }
 
@@ -19,6 +32,11 @@ pub fn Register.check(self, id: CheckId) -> Check {
 
 // The page's look and its joins, where they exist.
 pub fn Register.checks_of(self, page: Page) -> List<CheckId> {
+  require page <= @pages
+  claim every id: CheckId {
+    result.has(id) == (is_within(id, @pages) and includes(id.kind, id.page, page))
+  }
+
   var ids: List<CheckId> = [CheckId { kind: :look, page }]
   if page > 1 { ids.push(CheckId { kind: :join, page: page - 1 }) }
   if page < @pages { ids.push(CheckId { kind: :join, page }) }
@@ -28,16 +46,17 @@ pub fn Register.checks_of(self, page: Page) -> List<CheckId> {
 // Makes this the page's current scan (R5).
 pub fn Register.put_scan(edit self, page: Page, take scan: Text) {
   require page <= @pages
+  claim @pages == old @pages and @scans.get(page) == old scan
+  claim every other: Page {
+    other == page or @scans.get(other) == (old @scans).get(other)
+  }
 
   // P1 holds of all the register's checks, though `invalidate` is only shown the page's own.
-  // The last page begins no join.
   claim every id: CheckId {
-    if id.kind is :look or id.page < @pages {
-      if includes(id.kind, id.page, page) {
-        @check(id).state is :waiting and @check(id).calls == 0
-      } else {
-        @check(id) == (old self).check(id)
-      }
+    if includes(id.kind, id.page, page) {
+      @check(id).state is :waiting and @check(id).calls == 0
+    } else {
+      @check(id) == (old self).check(id)
     }
   }
 
@@ -46,11 +65,11 @@ pub fn Register.put_scan(edit self, page: Page, take scan: Text) {
   reset = invalidate(page, ids.map(id => @check(id)))
   for at, check in reset {
     invariant every id: CheckId {
-      @check(id)
+      @checks.get(id)
         == if ids[..at].has(id) {
-          Check { kind: id.kind, page: id.page }
+          some(Check { kind: id.kind, page: id.page })
         } else {
-          (old self).check(id)
+          (old @checks).get(id)
         }
     }
 
@@ -58,8 +77,14 @@ pub fn Register.put_scan(edit self, page: Page, take scan: Text) {
   }
 }
 
-// Whether the check may begin (R4).
+// R4, in its own words: the check hasn't begun, and has what it needs.
+pub spec fn Register.may_begin(self, id: CheckId) -> Bool {
+  @check(id).state is :waiting and has_inputs(id, @scans, @checks)
+}
+
 pub fn Register.is_ready(self, id: CheckId) -> Bool {
+  claim result == @may_begin(id)
+
   if @check(id).state is not :waiting { return false }
   match id.kind {
     :look => @scans.has(id.page)
@@ -72,22 +97,50 @@ fn Register.look_passed(self, page: Page) -> Bool {
 }
 
 pub fn Register.begin_call(edit self, id: CheckId) {
+  require @is_ready(id) or @check(id).state is :running
+  claim @check(id).state is :running and @check(id).calls == (old self).check(id).calls + 1
+  claim @differs_only_in(id, old self)
+
   check = @check(id)
   @checks[id] = Check { ..check, state: :running, calls: check.calls + 1 }
 }
 
 pub fn Register.settle(edit self, id: CheckId, state: State) {
+  require @check(id).state is :running
+  claim @check(id) == Check { ..(old self).check(id), state }
+  claim @differs_only_in(id, old self)
+
   @checks[id] = Check { ..@check(id), state }
 }
 
+pub spec fn Register.differs_only_in(self, id: CheckId, before: Register) -> Bool {
+  @pages == before.pages
+    and identical(@scans, before.scans)
+    and every other: CheckId { other == id or @check(other) == before.check(other) }
+}
+
 pub fn Register.judge(self, events: Events) -> Verdict {
-  // P2 holds of the register's own scans and checks.
+  // P2 and R9 hold of the register's own scans and checks.
   claim (result is :publishable)
-    == (not events.stopped
-      and events.feed_ended
-      and not events.feed_lost
-      and every page in 1..=@pages { @scans.has(page) and has_passed(@checks, :look, page) }
-      and every page in 1..@pages { has_passed(@checks, :join, page) })
+    == (not events.stopped and events.feed_ended and not events.feed_lost and @is_fit())
+  claim result == @verdict(events)
 
   judging.judge(@pages, Set.of(@scans.keys()), @checks, events)
+}
+
+// Every page is present, and every look and join has passed.
+pub spec fn Register.is_fit(self) -> Bool {
+  (every page in 1..=@pages { @scans.has(page) and has_passed(@checks, :look, page) })
+    and every page in 1..@pages { has_passed(@checks, :join, page) }
+}
+
+// R9 and R11, in their own words: the first that fits decides.
+pub spec fn Register.verdict(self, events: Events) -> Verdict {
+  if events.stopped { return :held(:stopped) }
+  if events.feed_lost { return :held(:feed_lost) }
+  if not events.feed_ended { return :too_early }
+  if any page in 1..=@pages { not @scans.has(page) } { return :held(:missing) }
+  if any _, check in @checks { check.state is :reject } { return :held(:rejected) }
+  if any _, check in @checks { check.state is :error } { return :held(:error) }
+  if @is_fit() { :publishable } else { :too_early }
 }
