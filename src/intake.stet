@@ -1,11 +1,11 @@
 // The state of a run, and the rules for changing it. Nothing here waits or reads a clock. The
 // runner makes the calls, and reports how each one ended.
-import ./checks { CheckId, State }
+import ./checks { CheckId, State, includes, is_within }
 import ./judging { Events, Hold }
 import ./limits { Limits, Page }
 import ./outside { CheckAnswer, Delivery, FeedAnswer, PublishAnswer }
 import ./register { Register }
-import ./schedule { Queue }
+import ./schedule { Item, Queue, goes_before }
 
 // A call that takes up a slot.
 pub type Call = look(scan: Text) | join(first: Text, second: Text) | publish(name: Text)
@@ -17,6 +17,14 @@ pub type AfterCall = retry | done
 
 // An `abandoned` slot's call is no longer wanted, but counts as under way until it has returned.
 type Slot = free | checking(name: Text, id: CheckId) | publishing(name: Text) | abandoned
+
+spec fn Slot.item(self) -> Item? {
+  match self {
+    :checking(name, id) => :check(name, id)
+    :publishing(name) => :publish(name)
+    :free | :abandoned => none
+  }
+}
 
 pub data Counts { accepted: Int = 0, repeated: Int = 0, refused: Int = 0 }
 
@@ -35,6 +43,34 @@ pub type Intake {
   places: Map<Text, Place> = Map(),
   feed_failures: Int = 0,  // in a row
 }
+  claim @slots.size == @limits.workers
+
+  // The queue holds exactly the checks that may begin (R4), and none after a stop (R11).
+  claim every name: Text {
+    every id: CheckId {
+      @ready.has(:check(name, id))
+        == (not @events.stopped
+          and @registers.get(name) is some(register)
+          and register.may_begin(id))
+    }
+  }
+
+  // A check is running exactly when a slot holds it, and no two slots hold the same one.
+  claim every slot in @slots {
+    if slot is :checking(name, id) {
+      not @events.stopped
+        and @registers.get(name) is some(register)
+        and register.check(id).state is :running
+    }
+  }
+  claim every name, register in @registers {
+    every id: CheckId {
+      if register.check(id).state is :running { @slots.has(:checking(name, id)) }
+    }
+  }
+  claim every i, slot in @slots {
+    slot is not :checking(_, _) or every j, other in @slots { i == j or other != slot }
+  }
 
 // `declared` gives each register's number of pages.
 pub fn Intake.new(declared: Map<Text, Page>, limits: Limits) -> Intake {
@@ -78,6 +114,8 @@ pub fn Intake.finish_feed_call(edit self, answer: FeedAnswer) {
 }
 
 fn Intake.deliver(edit self, delivery: Delivery) {
+  proved require @is_reading_feed()
+
   place = @place_for(delivery) else {
     @counts.refused += 1
     return
@@ -102,27 +140,53 @@ fn Intake.place_for(self, delivery: Delivery) -> Place? {
 
 // Withdraws the work on the page's old scan, if it had one, and starts over with the new (R5).
 fn Intake.put_scan(edit self, name: Str, page: Page, scan: Str) {
-  for id in @register(name).checks_of(page) {
-    _ = @ready.remove(:check(name, id))
-    for edit slot in @slots {
-      if slot is :checking(slot_name, slot_id) and slot_id == id and slot_name == name {
-        slot = :abandoned
-      }
-    }
-  }
+  proved require @is_reading_feed()
 
-  @register(name).put_scan(page, scan)
-  @queue_ready_checks(name, page)
+  edit register = register_in(edit @registers, name)
+  withdraw(edit @ready, edit @slots, name, register.checks_of(page))
+  register.put_scan(page, scan)
+  queue_ready_checks(edit @ready, name, register, page)
 }
 
-fn Intake.queue_ready_checks(edit self, name: Str, page: Page) {
-  for id in @register(name).checks_of(page) {
-    if @register(name).is_ready(id) { @ready.add(:check(name, id)) }
+// Takes these checks of the named register out of the queue, and abandons their calls.
+fn withdraw(edit ready: Queue, edit slots: [Slot], name: Str, ids: [CheckId]) {
+  claim every item: Item {
+    ready.has(item)
+      == ((old ready).has(item)
+        and not (item is :check(owner, id) and owner == name and ids.has(id)))
+  }
+
+  claim every at, before in old slots {
+    is_stale = before is :checking(owner, id) and owner == name and ids.has(id)
+    slots[at] == if is_stale { :abandoned } else { before }
+  }
+
+  for id in ids { _ = ready.remove(:check(name, id)) }
+  for edit slot in slots {
+    if slot is :checking(owner, id) and owner == name and ids.has(id) { slot = :abandoned }
   }
 }
 
-fn Intake.register(self, name: Str) -> edit Register {
-  @registers.get(name) else panic("work is only done for a declared register")
+// Queues those of the page's checks that may begin.
+fn queue_ready_checks(edit ready: Queue, name: Str, register: Register, page: Page) {
+  claim every item: Item {
+    ready.has(item)
+      == ((old ready).has(item)
+        or (item is :check(owner, id)
+          and owner == name
+          and includes(id.kind, id.page, page)
+          and register.may_begin(id)))
+  }
+
+  for id in register.checks_of(page) {
+    if register.is_ready(id) { ready.add(:check(name, id)) }
+  }
+}
+
+// This and the two above take just the fields that they need, since they're called partway through
+// a change, when Intake's claims don't hold.
+fn register_in(registers: Map<Text, Register>, name: Str) -> edit Register {
+  registers.get(name) else panic("work is only done for a declared register")
 }
 
 // The slots
@@ -131,13 +195,25 @@ fn Intake.register(self, name: Str) -> edit Register {
 pub fn Intake.start_call(edit self, slot: Int) -> Call? {
   require 0 <= slot < @slots.size and @slots[slot] is :free
 
+  // A free slot never idles while an item is ready, and it takes the least.
+  claim (result is not none) == any item: Item { (old @ready).has(item) }
+  claim if result is none { identical(self, old self) }
+  claim if result is not none {
+    @slots[slot].item() is some(taken) and (old @ready).has(taken) and every item: Item {
+      if (old @ready).has(item) { item == taken or goes_before(taken, item) }
+    }
+  }
+
+  claim @slots == (old @slots).with_item_at(slot, @slots[slot])
+
   item = try @ready.next(@slots.count(other => other is not :free), @limits.workers)
   _ = @ready.remove(item)
   match item {
     :check(name, id) => {
       @slots[slot] = :checking(name, id)
-      @register(name).begin_call(id)
-      check_call(@register(name), id)
+      edit register = register_in(edit @registers, name)
+      register.begin_call(id)
+      check_call(register, id)
     }
     :publish(name) => {
       @slots[slot] = :publishing(name)
@@ -165,14 +241,15 @@ pub fn Intake.finish_check(edit self, slot: Int, answer: CheckAnswer) -> AfterCa
     return :done
   }
 
-  if answer is :failed and @register(name).check(id).calls < @limits.tries {
-    @register(name).begin_call(id)
+  edit register = register_in(edit @registers, name)
+  if answer is :failed and register.check(id).calls < @limits.tries {
+    register.begin_call(id)
     return :retry
   }
 
   @slots[slot] = :free
-  @register(name).settle(id, final_state(answer))
-  @queue_ready_checks(name, id.page)
+  register.settle(id, final_state(answer))
+  queue_ready_checks(edit @ready, name, register, id.page)
   @judge_if_settled(name)
   :done
 }
@@ -193,7 +270,7 @@ fn Intake.judge_if_settled(edit self, name: Str) {
 }
 
 fn Intake.judge(edit self, name: Str) {
-  match @register(name).judge(@events) {
+  match register_in(@registers, name).judge(@events) {
     :held(reason) => @statuses[name] = :held(reason)
     :publishable => @ready.add(:publish(name))
     :too_early => panic("a register is only judged when no more can happen to it")
@@ -237,8 +314,25 @@ pub fn Intake.stop(edit self) {
   @ready = Queue.new()
 
   for slot in 0..@slots.size {
+    invariant @slots.size == (old @slots).size
+    invariant every at, before in old @slots {
+      @slots[at] == if at < slot and before is :checking(_, _) { :abandoned } else { before }
+    }
+
+    invariant every name, register in @registers {
+      every id: CheckId {
+        if register.check(id).state is :running { @slots.has(:checking(name, id)) }
+      }
+    }
+
+    invariant every other in @slots {
+      if other is :checking(name, id) {
+        @registers.get(name) is some(register) and register.check(id).state is :running
+      }
+    }
+
     :checking(name, id) = copy @slots[slot] else continue
-    @register(name).settle(id, :cancelled)
+    register_in(edit @registers, name).settle(id, :cancelled)
     @slots[slot] = :abandoned
   }
 

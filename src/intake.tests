@@ -13,7 +13,7 @@ fn Intake.receive(edit self, deliveries: [(Str, Int, Str)]) {
 }
 
 fn Intake.look_at(self, name: Str, page: Page) -> (State, Int) {
-  check = @register(name).check(CheckId { kind: :look, page })
+  check = register_in(@registers, name).check(CheckId { kind: :look, page })
   (check.state, check.calls)
 }
 

@@ -74,6 +74,6 @@ fn state_of(checks: Map<CheckId, Check>, kind: Kind, page: Page) -> State {
   checks.get(CheckId { kind, page })?.state else :waiting
 }
 
-pub spec fn has_passed(checks: Map<CheckId, Check>, kind: Kind, page: Int) -> Bool {
+pub spec fn has_passed(checks: Map<CheckId, Check>, kind: Kind, page: Page) -> Bool {
   checks.get(CheckId { kind, page }) is some(check) and check.state is :pass
 }

@@ -14,13 +14,22 @@ pub type Register {
   claim every page, _ in @scans { page <= @pages }
 
   // R4: no check has begun without what it needs.
-  claim every id, check in @checks { check.state is :waiting or has_inputs(id, @scans, @checks) }
+  claim every id, check in @checks {
+    check.state is :waiting or has_inputs(id, @pages, @scans, @checks)
+  }
 
 // A look needs its page, and a join needs both of its looks to have passed.
-spec fn has_inputs(id: CheckId, scans: Map<Page, Text>, checks: Map<CheckId, Check>) -> Bool {
+spec fn has_inputs(
+  id: CheckId,
+  pages: Page,
+  scans: Map<Page, Text>,
+  checks: Map<CheckId, Check>,
+) -> Bool {
   match id.kind {
     :look => scans.has(id.page)
-    :join => has_passed(checks, :look, id.page) and has_passed(checks, :look, id.page + 1)
+    :join => id.page < pages
+      and has_passed(checks, :look, id.page)
+      and has_passed(checks, :look, id.page + 1)
   }
 }
 
@@ -60,6 +69,10 @@ pub fn Register.put_scan(edit self, page: Page, take scan: Text) {
     }
   }
 
+  claim every id: CheckId {
+    includes(id.kind, id.page, page) or @may_begin(id) == (old self).may_begin(id)
+  }
+
   @scans[page] = scan
   ids = @checks_of(page)
   reset = invalidate(page, ids.map(id => @check(id)))
@@ -79,7 +92,11 @@ pub fn Register.put_scan(edit self, page: Page, take scan: Text) {
 
 // R4, in its own words: the check hasn't begun, and has what it needs.
 pub spec fn Register.may_begin(self, id: CheckId) -> Bool {
-  @check(id).state is :waiting and has_inputs(id, @scans, @checks)
+  opaque
+
+  claim if result { is_within(id, @pages) and @check(id).state is :waiting }
+
+  @check(id).state is :waiting and has_inputs(id, @pages, @scans, @checks)
 }
 
 pub fn Register.is_ready(self, id: CheckId) -> Bool {
@@ -97,18 +114,28 @@ fn Register.look_passed(self, page: Page) -> Bool {
 }
 
 pub fn Register.begin_call(edit self, id: CheckId) {
-  require @is_ready(id) or @check(id).state is :running
+  proved require @may_begin(id) or @check(id).state is :running
   claim @check(id).state is :running and @check(id).calls == (old self).check(id).calls + 1
   claim @differs_only_in(id, old self)
+  claim every other: CheckId {
+    @may_begin(other) == (other != id and (old self).may_begin(other))
+  }
 
   check = @check(id)
   @checks[id] = Check { ..check, state: :running, calls: check.calls + 1 }
 }
 
 pub fn Register.settle(edit self, id: CheckId, state: State) {
-  require @check(id).state is :running
+  proved require @check(id).state is :running
   claim @check(id) == Check { ..(old self).check(id), state }
   claim @differs_only_in(id, old self)
+
+  // No check stops being ready, and only those that read the same page can become so.
+  claim every other: CheckId {
+    if @may_begin(other) != (old self).may_begin(other) {
+      @may_begin(other) and includes(other.kind, other.page, id.page)
+    }
+  }
 
   @checks[id] = Check { ..@check(id), state }
 }
