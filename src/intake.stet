@@ -42,6 +42,10 @@ pub type Intake {
   // where each scan was accepted, even if it's since been replaced
   places: Map<Text, Place> = Map(),
   feed_failures: Int = 0,  // in a row
+  // For the proofs alone: the call that each slot was last given, and each check call that has
+  // ended, with its answer.
+  given: ProofOnly<SpecMap<Int, Call>> = proof_only(SpecMap<Int, Call>()),
+  heard: ProofOnly<SpecSet<(Call, CheckAnswer)>> = proof_only(SpecSet<(Call, CheckAnswer)>()),
 }
   claim @slots.size == @limits.workers
 
@@ -71,6 +75,47 @@ pub type Intake {
   claim every i, slot in @slots {
     slot is not :checking(_, _) or every j, other in @slots { i == j or other != slot }
   }
+
+  // An answer about a replaced scan never counts for the new one. A slot that holds a check was
+  // given the call about its current scans, and a check's result is an answer to that very call.
+  claim every at, slot in @slots {
+    if slot is :checking(name, id) and @registers.get(name) is some(register) {
+      @given.get(at) is some(call) and call_about(register.scans, id) == call
+    }
+  }
+  claim every _, register in @registers {
+    every id: CheckId {
+      if answer_behind(register.check(id).state) is some(answer) {
+        call_about(register.scans, id) is some(call) and @heard.has((call, answer))
+      }
+    }
+  }
+
+  // A slot is only filled by starting a call, and only freed when that call has returned (P5).
+  claim every method except [hand_over, start_call, finish_check, finish_publish] {
+    every at, before in old @slots {
+      @slots.get(at) == before or (before is :checking(_, _) and @slots.get(at) == :abandoned)
+    }
+  }
+
+// The call that checks these scans, or none if one is missing.
+spec fn call_about(scans: Map<Page, Text>, id: CheckId) -> Call? {
+  first = try scans.get(id.page)
+  match id.kind {
+    :look => :look(first)
+    :join => :join(first, try scans.get(id.page + 1))
+  }
+}
+
+// The answer that leaves a check in this state (R7).
+spec fn answer_behind(state: State) -> CheckAnswer? {
+  match state {
+    :pass => :pass
+    :reject => :reject
+    :error => :failed
+    :waiting | :running | :cancelled => none
+  }
+}
 
 // `declared` gives each register's number of pages.
 pub fn Intake.new(declared: Map<Text, Page>, limits: Limits) -> Intake {
@@ -142,6 +187,16 @@ fn Intake.place_for(self, delivery: Delivery) -> Place? {
 fn Intake.put_scan(edit self, name: Str, page: Page, scan: Str) {
   proved require @is_reading_feed()
 
+  // It abandons the calls about that page, and no others.
+  claim every at, before in old @slots {
+    is_stale = before is :checking(owner, id) and owner == name and includes(id.kind, id.page, page)
+    @slots[at] == if is_stale { :abandoned } else { before }
+  }
+
+  claim every other: Text {
+    other == name or identical(@registers.get(other), (old @registers).get(other))
+  }
+
   edit register = register_in(edit @registers, name)
   withdraw(edit @ready, edit @slots, name, register.checks_of(page))
   register.put_scan(page, scan)
@@ -205,10 +260,11 @@ pub fn Intake.start_call(edit self, slot: Int) -> Call? {
   }
 
   claim @slots == (old @slots).with_item_at(slot, @slots[slot])
+  claim if result is some(call) { @given.get(slot) == call }
 
   item = try @ready.next(@slots.count(other => other is not :free), @limits.workers)
   _ = @ready.remove(item)
-  match item {
+  call: Call = match item {
     :check(name, id) => {
       @slots[slot] = :checking(name, id)
       edit register = register_in(edit @registers, name)
@@ -221,6 +277,9 @@ pub fn Intake.start_call(edit self, slot: Int) -> Call? {
       :publish(name)
     }
   }
+
+  @given = proof_only(@given.with_entry(slot, call))
+  call
 }
 
 fn check_call(register: Register, id: CheckId) -> Call {
@@ -236,6 +295,16 @@ pub fn Intake.is_abandoned(self, slot: Int) -> Bool { @slots[slot] is :abandoned
 
 // Takes the outcome of the slot's check call (R7). One that passed its deadline has `failed`.
 pub fn Intake.finish_check(edit self, slot: Int, answer: CheckAnswer) -> AfterCall {
+  // A late answer changes nothing, not even a count of calls.
+  claim if (old @slots)[slot] is :abandoned {
+    result is :done and identical(self, Intake { ..old self, slots: @slots, heard: @heard })
+  }
+
+  claim @slots == if result is :retry { old @slots } else { (old @slots).with_item_at(slot, :free) }
+
+  @heard = proof_only(
+    if @given.get(slot) is some(call) { @heard.with_key((call, answer)) } else { @heard }
+  )
   :checking(name, id) = copy @slots[slot] else {
     @slots[slot] = :free  // The call was abandoned, so its answer is discarded.
     return :done
@@ -279,6 +348,8 @@ fn Intake.judge(edit self, name: Str) {
 
 // Takes the outcome of the slot's publish call, which is none if it didn't answer in time.
 pub fn Intake.finish_publish(edit self, slot: Int, answer: PublishAnswer?) -> AfterCall {
+  claim @slots == if result is :retry { old @slots } else { (old @slots).with_item_at(slot, :free) }
+
   :publishing(name) = copy @slots[slot] else panic("a publish call is never abandoned")
   edit calls = @publish_calls.get(name) else panic("the call was counted when it began")
   status = publish_status(answer, calls, @limits.tries, @events.stopped) else {
