@@ -28,6 +28,8 @@ spec fn Slot.item(self) -> Item? {
 
 pub data Counts { accepted: Int = 0, repeated: Int = 0, refused: Int = 0 }
 
+spec fn Counts.total(self) -> Int { @accepted + @repeated + @refused }
+
 data Place { name: Text, page: Page }
 
 pub type Intake {
@@ -91,6 +93,11 @@ pub type Intake {
     }
   }
 
+  // No scan is ever on two pages (R3).
+  claim every name, register in @registers {
+    every page, scan in register.scans { @places.get(scan) == Place { name, page } }
+  }
+
   // A slot is only filled by starting a call, and only freed when that call has returned (P5).
   claim every method except [hand_over, start_call, finish_check, finish_publish] {
     every at, before in old @slots {
@@ -140,6 +147,26 @@ pub fn Intake.is_reading_feed(self) -> Bool {
 
 // Takes the outcome of a feed call (R2, R3). One that passed its deadline has `failed`.
 pub fn Intake.finish_feed_call(edit self, answer: FeedAnswer) {
+  claim (old self).is_reading_feed() or identical(self, old self)
+
+  // Each delivery is counted once, and a batch in which none is accepted disturbs no work.
+  claim if (old self).is_reading_feed() and answer is :batch(deliveries) {
+    @counts.total() == (old @counts).total() + deliveries.size
+      and (@counts.accepted > old @counts.accepted
+        or identical(self, Intake { ..old self, counts: @counts, feed_failures: 0 }))
+  }
+
+  // R2: the feed ends only by saying so, and is lost at T failures in a row.
+  claim if (old self).is_reading_feed() {
+    @events.feed_ended == (answer is :end)
+      and @events.feed_lost == (answer is :failed and old @feed_failures + 1 == @limits.tries)
+      and match answer {
+        :batch(_) => @feed_failures == 0
+        :failed => @feed_failures == old @feed_failures + 1
+        :end => true
+      }
+  }
+
   if not @is_reading_feed() { return }
   match answer {
     :batch(deliveries) => {
@@ -160,6 +187,36 @@ pub fn Intake.finish_feed_call(edit self, answer: FeedAnswer) {
 
 fn Intake.deliver(edit self, delivery: Delivery) {
   proved require @is_reading_feed()
+
+  // R3: which count goes up.
+  spec name = delivery.name
+  spec page = delivery.page
+  spec scan = delivery.scan
+  spec has_page = (old @registers).get(name) is some(register) and 1 <= page <= register.pages
+  spec is_accepted = has_page and not (old @places).has(scan)
+  spec is_repeated = has_page
+    and (old @places).get(scan) is some(first)
+    and first.name == name
+    and first.page == page
+  claim @counts.accepted == old @counts.accepted + if is_accepted { 1 } else { 0 }
+  claim @counts.repeated == old @counts.repeated + if is_repeated { 1 } else { 0 }
+  claim @counts.refused == old @counts.refused + if is_accepted or is_repeated { 0 } else { 1 }
+
+  // A repeated or refused delivery changes only its count.
+  claim is_accepted or identical(self, Intake { ..old self, counts: @counts })
+
+  // An accepted one becomes its page's current scan, and is remembered there for good.
+  claim if is_accepted {
+    @registers.get(name) is some(register)
+      and register.scans.get(page) == scan
+      and @places.get(scan) is some(place)
+      and place.name == name
+      and place.page == page
+  }
+
+  claim every other: Text {
+    other == scan or @places.get(other) == (old @places).get(other)
+  }
 
   place = @place_for(delivery) else {
     @counts.refused += 1
@@ -186,6 +243,7 @@ fn Intake.place_for(self, delivery: Delivery) -> Place? {
 // Withdraws the work on the page's old scan, if it had one, and starts over with the new (R5).
 fn Intake.put_scan(edit self, name: Str, page: Page, scan: Str) {
   proved require @is_reading_feed()
+  proved require @places.get(scan) == Place { name, page }
 
   // It abandons the calls about that page, and no others.
   claim every at, before in old @slots {
