@@ -1,7 +1,7 @@
 // The state of a run, and the rules for changing it. Nothing here waits or reads a clock. The
 // runner makes the calls, and reports how each one ended.
 import ./checks { CheckId, State, includes, is_within }
-import ./judging { Events, Hold }
+import ./judging { Events, Hold, Verdict }
 import ./limits { Limits, Page }
 import ./outside { CheckAnswer, Delivery, FeedAnswer, PublishAnswer }
 import ./register { Register }
@@ -61,7 +61,7 @@ pub type Intake {
     }
   }
 
-  // A check is running exactly when a slot holds it, and no two slots hold the same one.
+  // A check is running exactly when a slot holds it, and no two slots hold the same work.
   claim every slot in @slots {
     if slot is :checking(name, id) {
       not @events.stopped
@@ -75,7 +75,7 @@ pub type Intake {
     }
   }
   claim every i, slot in @slots {
-    slot is not :checking(_, _) or every j, other in @slots { i == j or other != slot }
+    slot.item() is none or every j, other in @slots { i == j or other != slot }
   }
 
   // An answer about a replaced scan never counts for the new one. A slot that holds a check was
@@ -98,12 +98,61 @@ pub type Intake {
     every page, scan in register.scans { @places.get(scan) == Place { name, page } }
   }
 
+  // Until its publishing begins, a register is queued for it exactly when it's fit, and held
+  // exactly when R9 or R11 says so, for that reason.
+  claim every name: Text {
+    if @registers.get(name) is some(register) and not @publish_calls.has(name) {
+      is_recorded(register.standing(@events), name, @ready, @statuses)
+    }
+  }
+  claim every name: Text {
+    @registers.has(name) or not (@ready.has(:publish(name)) or @statuses.has(name))
+  }
+
+  // Once its publishing has begun, it stays fit, and is never queued or held again.
+  claim every name, _ in @publish_calls {
+    @events.feed_ended
+      and not @events.feed_lost
+      and @registers.get(name) is some(register)
+      and register.is_fit()
+      and not @ready.has(:publish(name))
+      and @statuses.get(name) is not some(:held(_))
+  }
+
+  // A register whose publishing has begun is in a slot until it gets its status, and never after.
+  claim every name: Text {
+    @slots.has(:publishing(name)) == (@publish_calls.has(name) and not @statuses.has(name))
+  }
+
+  // No change forgets that publishing has begun, or alters how it ended.
+  claim every method except [hand_over] {
+    every name, _ in old @publish_calls {
+      @publish_calls.has(name)
+        and (not (old @statuses).has(name) or @statuses.get(name) == (old @statuses).get(name))
+    }
+  }
+
   // A slot is only filled by starting a call, and only freed when that call has returned (P5).
   claim every method except [hand_over, start_call, finish_check, finish_publish] {
     every at, before in old @slots {
       @slots.get(at) == before or (before is :checking(_, _) and @slots.get(at) == :abandoned)
     }
   }
+
+// Whether the queue and the statuses show this verdict on the named register.
+spec fn is_recorded(
+  verdict: Verdict,
+  name: Str,
+  ready: Queue,
+  statuses: Map<Text, Status>,
+) -> Bool {
+  ready.has(:publish(name)) == (verdict is :publishable)
+    and if verdict is :held(reason) {
+      statuses.get(name) == :held(reason)
+    } else {
+      not statuses.has(name)
+    }
+}
 
 // The call that checks these scans, or none if one is missing.
 spec fn call_about(scans: Map<Page, Text>, id: CheckId) -> Call? {
@@ -141,9 +190,7 @@ pub fn Intake.hand_over(edit self) -> Intake { replace(edit self, Intake.new(Map
 
 // The feed
 
-pub fn Intake.is_reading_feed(self) -> Bool {
-  not (@events.feed_ended or @events.feed_lost or @events.stopped)
-}
+pub fn Intake.is_reading_feed(self) -> Bool { @events.is_feed_open() }
 
 // Takes the outcome of a feed call (R2, R3). One that passed its deadline has `failed`.
 pub fn Intake.finish_feed_call(edit self, answer: FeedAnswer) {
@@ -172,6 +219,7 @@ pub fn Intake.finish_feed_call(edit self, answer: FeedAnswer) {
     :batch(deliveries) => {
       @feed_failures = 0
       for delivery in deliveries { @deliver(delivery) }
+      return
     }
     :failed => {
       @feed_failures += 1
@@ -180,8 +228,32 @@ pub fn Intake.finish_feed_call(edit self, answer: FeedAnswer) {
     :end => @events.feed_ended = true
   }
 
-  if not @is_reading_feed() {
-    for name in @registers.keys() { @judge_if_settled(name) }
+  if not @events.is_feed_open() {
+    for name, register in @registers {
+      invariant every other: Text {
+        is_recorded(
+          if @registers.get(other) is some(judged) and not _rest.has(other) {
+            judged.standing(@events)
+          } else {
+            :too_early
+          },
+          other,
+          @ready,
+          @statuses,
+        )
+      }
+
+      invariant every other: Text {
+        every id: CheckId {
+          @ready.has(:check(other, id)) == (old @ready).has(:check(other, id))
+        }
+      }
+
+      prove is_settled(name, @ready, @slots) == not register.is_busy()
+      if is_settled(name, @ready, @slots) {
+        record(register.judge(@events), name, edit @ready, edit @statuses)
+      }
+    }
   }
 }
 
@@ -320,13 +392,30 @@ pub fn Intake.start_call(edit self, slot: Int) -> Call? {
   claim @slots == (old @slots).with_item_at(slot, @slots[slot])
   claim if result is some(call) { @given.get(slot) == call }
 
+  // A publish call begins only for a register that's fit now, and for which none has begun before.
+  claim if result is some(:publish(name)) {
+    @slots[slot] == :publishing(name)
+      and @events == Events { feed_ended: true }
+      and @registers.get(name) is some(register)
+      and register.is_fit()
+      and not (old @publish_calls).has(name)
+      and @publish_calls.get(name) == 1
+  }
+
+  // After a stop, nothing starts (R11).
+  claim if old @events.stopped { result is none }
+
   item = try @ready.next(@slots.count(other => other is not :free), @limits.workers)
   _ = @ready.remove(item)
   call: Call = match item {
     :check(name, id) => {
       @slots[slot] = :checking(name, id)
       edit register = register_in(edit @registers, name)
+      prove register.may_begin(id)
+      prove register.standing(@events) is :too_early
       register.begin_call(id)
+      prove register.check(id).state is :running
+      prove register.standing(@events) is :too_early
       check_call(register, id)
     }
     :publish(name) => {
@@ -353,6 +442,8 @@ pub fn Intake.is_abandoned(self, slot: Int) -> Bool { @slots[slot] is :abandoned
 
 // Takes the outcome of the slot's check call (R7). One that passed its deadline has `failed`.
 pub fn Intake.finish_check(edit self, slot: Int, answer: CheckAnswer) -> AfterCall {
+  require 0 <= slot < @slots.size and @slots[slot] is :checking(_, _) | :abandoned
+
   // A late answer changes nothing, not even a count of calls.
   claim if (old @slots)[slot] is :abandoned {
     result is :done and identical(self, Intake { ..old self, slots: @slots, heard: @heard })
@@ -377,7 +468,11 @@ pub fn Intake.finish_check(edit self, slot: Int, answer: CheckAnswer) -> AfterCa
   @slots[slot] = :free
   register.settle(id, final_state(answer))
   queue_ready_checks(edit @ready, name, register, id.page)
-  @judge_if_settled(name)
+  prove is_settled(name, @ready, @slots) == not register.is_busy()
+  if not @events.is_feed_open() and is_settled(name, @ready, @slots) {
+    record(register.judge(@events), name, edit @ready, edit @statuses)
+  }
+
   :done
 }
 
@@ -389,23 +484,29 @@ table final_state(last_answer: CheckAnswer) -> State {
 
 // Judging and publishing
 
-// Judges the register if the feed is over and it has no check ready or running (R9).
-fn Intake.judge_if_settled(edit self, name: Str) {
-  if @is_reading_feed() or @ready.has_check_for(name) { return }
-  if @slots.any(slot => slot is :checking(slot_name, _) and slot_name == name) { return }
-  @judge(name)
+// Whether the named register has no check ready or running (R9).
+fn is_settled(name: Str, ready: Queue, slots: [Slot]) -> Bool {
+  not ready.has_check_for(name)
+    and not slots.any(slot => slot is :checking(owner, _) and owner == name)
 }
 
-fn Intake.judge(edit self, name: Str) {
-  match register_in(@registers, name).judge(@events) {
-    :held(reason) => @statuses[name] = :held(reason)
-    :publishable => @ready.add(:publish(name))
+// Holds the named register, or queues it for publishing.
+fn record(verdict: Verdict, name: Str, edit ready: Queue, edit statuses: Map<Text, Status>) {
+  match verdict {
+    :held(reason) => statuses[name] = :held(reason)
+    :publishable => ready.add(:publish(name))
     :too_early => panic("a register is only judged when no more can happen to it")
   }
 }
 
 // Takes the outcome of the slot's publish call, which is none if it didn't answer in time.
 pub fn Intake.finish_publish(edit self, slot: Int, answer: PublishAnswer?) -> AfterCall {
+  // R10 and R11: only a failure is retried, with tries left and no stop. Any other end is final.
+  claim (old @slots)[slot] is :publishing(name)
+    and (old @publish_calls).get(name) is some(calls)
+    and (result is :retry) == (answer == :failed and calls < @limits.tries and not @events.stopped)
+    and @publish_calls.get(name) == (if result is :retry { calls + 1 } else { calls })
+    and @statuses.get(name) == publish_status(answer, calls, @limits.tries, @events.stopped)
   claim @slots == if result is :retry { old @slots } else { (old @slots).with_item_at(slot, :free) }
 
   :publishing(name) = copy @slots[slot] else panic("a publish call is never abandoned")
@@ -425,6 +526,7 @@ fn publish_status(answer: PublishAnswer?, calls: Int, tries: Int, is_stopped: Bo
   // A call that may have published the register is never repeated, nor reported as a failure.
   claim if result is none or result == :failed { answer == :failed }
   claim (result == :published) == (answer == :published)
+  claim (result == :unknown) == (answer is none)
   claim (result is none) == (answer == :failed and calls < tries and not is_stopped)
 
   match answer {
@@ -444,6 +546,11 @@ pub fn Intake.stop(edit self) {
 
   for slot in 0..@slots.size {
     invariant @slots.size == (old @slots).size
+    invariant every other: Text { @registers.has(other) == (old @registers).has(other) }
+    invariant every other, _ in @publish_calls {
+      identical(@registers.get(other), (old @registers).get(other))
+    }
+
     invariant every at, before in old @slots {
       @slots[at] == if at < slot and before is :checking(_, _) { :abandoned } else { before }
     }
@@ -465,7 +572,19 @@ pub fn Intake.stop(edit self) {
     @slots[slot] = :abandoned
   }
 
-  for name in @registers.keys() {
-    if not @publish_calls.has(name) { @judge(name) }
+  for name, register in @registers {
+    invariant every item: Item { not @ready.has(item) }
+    invariant every other: Text {
+      @statuses.get(other)
+        == if @registers.has(other) and not _rest.has(other) and not @publish_calls.has(other) {
+          some(Status.held(:stopped))
+        } else {
+          (old @statuses).get(other)
+        }
+    }
+
+    if not @publish_calls.has(name) {
+      record(register.judge(@events), name, edit @ready, edit @statuses)
+    }
   }
 }

@@ -15,6 +15,8 @@ pub type Verdict = too_early | held(Hold) | publishable
 // What has happened to the run as a whole.
 pub data Events { feed_ended: Bool = false, feed_lost: Bool = false, stopped: Bool = false }
 
+pub fn Events.is_feed_open(self) -> Bool { not (@feed_ended or @feed_lost or @stopped) }
+
 // Judges a register by R9 and R11. A check that isn't in `checks` hasn't begun.
 pub fn judge(
   pages: Page,

@@ -157,6 +157,12 @@ pub fn Register.judge(self, events: Events) -> Verdict {
 
 // Every page is present, and every look and join has passed.
 pub spec fn Register.is_fit(self) -> Bool {
+  opaque
+
+  claim if result {
+    every id: CheckId { not @may_begin(id) and @check(id).state is not :running }
+  }
+
   (every page in 1..=@pages { @scans.has(page) and has_passed(@checks, :look, page) })
     and every page in 1..@pages { has_passed(@checks, :join, page) }
 }
@@ -170,4 +176,19 @@ pub spec fn Register.verdict(self, events: Events) -> Verdict {
   if any _, check in @checks { check.state is :reject } { return :held(:rejected) }
   if any _, check in @checks { check.state is :error } { return :held(:error) }
   if @is_fit() { :publishable } else { :too_early }
+}
+
+// The verdict that stands now. R9 waits until the feed is over and no check is ready or running.
+pub spec fn Register.standing(self, events: Events) -> Verdict {
+  opaque
+
+  claim (result is :publishable) == (events == Events { feed_ended: true } and @is_fit())
+
+  if events.stopped { return :held(:stopped) }
+  if not (events.feed_ended or events.feed_lost) or @is_busy() { return :too_early }
+  @verdict(events)
+}
+
+pub spec fn Register.is_busy(self) -> Bool {
+  any id: CheckId { @may_begin(id) or @check(id).state is :running }
 }
