@@ -1,6 +1,6 @@
 // The state of a run, and the rules for changing it. Nothing here waits or reads a clock. The
 // runner makes the calls, and reports how each one ended.
-import ./checks { CheckId, State, includes, is_within }
+import ./checks { Check, CheckId, State, includes, is_within }
 import ./judging { Events, Hold, Verdict }
 import ./limits { Limits, Page }
 import ./outside { CheckAnswer, Delivery, FeedAnswer, PublishAnswer }
@@ -76,6 +76,13 @@ pub type Intake {
   }
   claim every i, slot in @slots {
     slot.item() is none or every j, other in @slots { i == j or other != slot }
+  }
+
+  // Only a stop cancels a check.
+  claim every _, register in @registers {
+    every id: CheckId {
+      @events.stopped or register.check(id).state is not :cancelled
+    }
   }
 
   // An answer about a replaced scan never counts for the new one. A slot that holds a check was
@@ -183,7 +190,48 @@ pub fn Intake.new(declared: Map<Text, Page>, limits: Limits) -> Intake {
 }
 
 // Whether all work is done (R12).
-pub fn Intake.is_done(self) -> Bool { not @is_reading_feed() and @statuses.size == @registers.size }
+pub fn Intake.is_done(self) -> Bool {
+  claim result == (not @is_reading_feed() and every name, _ in @registers { @statuses.has(name) })
+
+  // A run never stalls: until it's done, the feed is being read, an item is ready, or a call is
+  // under way.
+  claim result
+    or @is_reading_feed()
+    or (any item: Item { @ready.has(item) })
+    or any slot in @slots { slot.item() is not none }
+
+  // Nor does it end while any work is left, such as a publish that's under way at a stop.
+  claim if result {
+    (every item: Item { not @ready.has(item) }) and every slot in @slots { slot.item() is none }
+  }
+
+  prove if not @is_reading_feed()
+      and (every item: Item { not @ready.has(item) })
+      and every slot in @slots { slot.item() is none } {
+    every name, _ in @registers { @statuses.has(name) }
+  } by {
+    prove every name, register in @registers { @statuses.has(name) } by {
+      prove not @slots.has(:publishing(name))
+      if not @events.stopped {
+        prove not register.is_busy()
+        register.settles_to_a_verdict(@events)
+      }
+    }
+  }
+
+  proof have_same_size(@statuses, @registers)
+  not @is_reading_feed() and @statuses.size == @registers.size
+}
+
+proof fn have_same_size(statuses: Map<Text, Status>, registers: Map<Text, Register>) {
+  require every name, _ in statuses { registers.has(name) }
+  claim (statuses.size == registers.size) == every name, _ in registers { statuses.has(name) }
+
+  pigeonhole(statuses.keys(), name => name, registers.keys())
+  if every name, _ in registers { statuses.has(name) } {
+    pigeonhole(registers.keys(), name => name, statuses.keys())
+  }
+}
 
 // Moves the state out of the port that holds it, which saves copying it.
 pub fn Intake.hand_over(edit self) -> Intake { replace(edit self, Intake.new(Map(), @limits)) }
@@ -251,6 +299,7 @@ pub fn Intake.finish_feed_call(edit self, answer: FeedAnswer) {
 
       prove is_settled(name, @ready, @slots) == not register.is_busy()
       if is_settled(name, @ready, @slots) {
+        proof register.settles_to_a_verdict(@events)
         record(register.judge(@events), name, edit @ready, edit @statuses)
       }
     }
@@ -470,6 +519,7 @@ pub fn Intake.finish_check(edit self, slot: Int, answer: CheckAnswer) -> AfterCa
   queue_ready_checks(edit @ready, name, register, id.page)
   prove is_settled(name, @ready, @slots) == not register.is_busy()
   if not @events.is_feed_open() and is_settled(name, @ready, @slots) {
+    proof register.settles_to_a_verdict(@events)
     record(register.judge(@events), name, edit @ready, edit @statuses)
   }
 
@@ -492,6 +542,8 @@ fn is_settled(name: Str, ready: Queue, slots: [Slot]) -> Bool {
 
 // Holds the named register, or queues it for publishing.
 fn record(verdict: Verdict, name: Str, edit ready: Queue, edit statuses: Map<Text, Status>) {
+  proved require verdict is not :too_early
+
   match verdict {
     :held(reason) => statuses[name] = :held(reason)
     :publishable => ready.add(:publish(name))
@@ -540,6 +592,23 @@ fn publish_status(answer: PublishAnswer?, calls: Int, tries: Int, is_stopped: Bo
 
 // Cancels the checks, and holds every register whose publishing hasn't begun (R11).
 pub fn Intake.stop(edit self) {
+  spec is_ignored = old @events.stopped or (old self).is_done()
+  claim if is_ignored { identical(self, old self) } else { @events.stopped }
+
+  // The checks under way become `cancelled`, and the others keep their state.
+  claim if not is_ignored {
+    every name, before in old @registers {
+      @registers.get(name) is some(register) and every id: CheckId {
+        register.check(id)
+          == if before.check(id).state is :running {
+            Check { ..before.check(id), state: :cancelled }
+          } else {
+            before.check(id)
+          }
+      }
+    }
+  }
+
   if @events.stopped or @is_done() { return }
   @events.stopped = true
   @ready = Queue.new()
@@ -549,6 +618,17 @@ pub fn Intake.stop(edit self) {
     invariant every other: Text { @registers.has(other) == (old @registers).has(other) }
     invariant every other, _ in @publish_calls {
       identical(@registers.get(other), (old @registers).get(other))
+    }
+
+    invariant every other, before in old @registers {
+      @registers.get(other) is some(register) and every id: CheckId {
+        register.check(id)
+          == if (old @slots)[..slot].has(:checking(other, id)) {
+            Check { ..before.check(id), state: :cancelled }
+          } else {
+            before.check(id)
+          }
+      }
     }
 
     invariant every at, before in old @slots {

@@ -192,3 +192,24 @@ pub spec fn Register.standing(self, events: Events) -> Verdict {
 pub spec fn Register.is_busy(self) -> Bool {
   any id: CheckId { @may_begin(id) or @check(id).state is :running }
 }
+
+// Once the feed is over and the checks have settled, it's never too early for a verdict.
+pub proof fn Register.settles_to_a_verdict(self, events: Events) {
+  require not events.is_feed_open(), not @is_busy()
+  require every id: CheckId { @check(id).state is not :cancelled }
+  claim @verdict(events) is not :too_early and @standing(events) == @verdict(events)
+
+  if @verdict(events) is :too_early {
+    prove every page in 1..=@pages { has_passed(@checks, :look, page) } by {
+      prove not @may_begin(CheckId { kind: :look, page })
+      prove @check(CheckId { kind: :look, page }).state is :pass
+    }
+
+    prove every page in 1..@pages { has_passed(@checks, :join, page) } by {
+      prove not @may_begin(CheckId { kind: :join, page })
+      prove @check(CheckId { kind: :join, page }).state is :pass
+    }
+
+    prove @is_fit()
+  }
+}
