@@ -16,6 +16,9 @@ const bad_usage: u8 = 2
 const bad_scenario: u8 = 3
 const lost_output: u8 = 101
 
+// Every call to the outside is made by the runner, whose claims then cover them all.
+claim never uses Outside except [runner.run]
+
 fn main() -> u8 {
   arguments = Env.args()
   limits = options.parse(arguments.map(argument => "{argument}")) catch e {

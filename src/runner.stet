@@ -33,6 +33,11 @@ pub fn run(
   limits: Limits,
   wait_for_signal: concurrent fn() -> Bool,
 ) -> Intake {
+  // Only a slot's task makes a check or publish call.
+  claim never uses Outside.look except [Runner.work_in]
+  claim never uses Outside.join except [Runner.work_in]
+  claim never uses Outside.publish except [Runner.work_in]
+
   runner = Runner {
     deadline: Duration.from_ms(limits.deadline_ms),
     changed: Notify.new(),
@@ -67,6 +72,17 @@ fn Runner.read_feed(self) {
 }
 
 fn Runner.work_in(self, slot: Int) {
+  claim never uses Outside except [Runner.attempt]
+
+  // It makes the call that the Desk last gave it, and makes it again only if the Desk said to
+  // retry.
+  claim before Runner.attempt(_, in_slot, call) {
+    in_slot == slot
+      and last Desk.start_call(slot) returned some(call)
+      and Runner.attempt.calls.count(earlier => earlier.result == :done) + 1
+        == Desk.start_call.calls.count(start => start.result is some(some(_)))
+  }
+
   while not Desk.is_done() {
     call = Desk.start_call(slot) else {
       if @changed.wait() is not :woke { panic("only calls are cancelled, and never a slot's task") }
@@ -79,6 +95,31 @@ fn Runner.work_in(self, slot: Int) {
 }
 
 fn Runner.attempt(self, slot: Int, call: Call) -> AfterCall {
+  // It makes that one call, and no other.
+  claim Outside.look.calls.size + Outside.join.calls.size + Outside.publish.calls.size <= 1
+  claim before Outside.look(scan) { call == :look(scan) }
+  claim before Outside.join(first, second) { call == :join(first, second) }
+  claim before Outside.publish(name) { call == :publish(name) }
+
+  // The Desk is told the answer that came. A publish without one is never passed off as a failure.
+  claim before Desk.finish_check(in_slot, answer) {
+    in_slot == slot
+      and (answer is :failed
+        or Outside.look returned :ok(answer)
+        or Outside.join returned :ok(answer))
+  }
+
+  claim before Desk.finish_publish(in_slot, answer) {
+    in_slot == slot
+      and (answer is none or (answer is some(given) and Outside.publish returned :ok(given)))
+  }
+
+  claim if call is :publish(_) {
+    last Desk.finish_publish returned result
+  } else {
+    last Desk.finish_check returned result
+  }
+
   cancel = @cancel_slot[slot]
   match call {
     :look(scan) => {
