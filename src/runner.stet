@@ -65,7 +65,12 @@ fn Runner.work(self) {
 fn Runner.read_feed(self) {
   while Desk.is_reading_feed() {
     outcome = @call(@cancel_feed, () => Outside.read_feed())
+    answered = Clock.monotonic()
     Desk.finish_feed_call(if take outcome is :ok(answer) { answer } else { :failed })
+
+    // That takes long for a large batch, or when the feed's end has many registers judged. A stop
+    // that came meanwhile has to be heard before the slots are woken to start anything (R11).
+    if Clock.monotonic() - answered >= 1ms { _ = tasks.sleep(0s) }
     @cancel_abandoned_calls()
     @changed.wake_all()
   }

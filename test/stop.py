@@ -140,6 +140,22 @@ def test_instant_calls():
     stop_by_operator(5, lines, stopped_report(["ash"], 1, None))
 
 
+def test_stop_during_a_batch():
+    """The batch is applied whole (R3), but none of its checks starts (R11)."""
+    lines = [f"register {name} 9999" for name in names(50)]
+    lines.append("batch 100 ok " + " ".join(deliveries(name, 9999) for name in names(50)))
+    stop_by_operator(120, lines, stopped_report(names(50), 9999, "waiting 0"))
+
+
+def test_stop_during_judging():
+    """The stop comes while the feed's end has all the registers judged. None is published."""
+    others = names(500_000)
+    lines = [f"register {name} 1" for name in ["ash", *others]]
+    lines += ["batch 0 ok ash:1:a", "batch 300 ok"]
+    report = ["ash: held stopped", "  page 1 a pass 1", *stopped_report(others, 1, None)[:-1]]
+    stop_by_operator(305, lines, [*report, "deliveries: accepted 1, repeated 0, refused 0"])
+
+
 if not os.path.exists("/proc/self/stat"):
     with open(os.environ["SKIP_FILE"], "w") as file:
         file.write("it needs /proc to tell when the program is idle")
@@ -150,3 +166,5 @@ test_silent_publish()
 test_large_runs()
 test_huge_report()
 test_instant_calls()
+test_stop_during_a_batch()
+test_stop_during_judging()
