@@ -161,6 +161,12 @@ spec fn is_recorded(
     }
 }
 
+spec fn Intake.has_same_registers_but(self, name: Str, before: Intake) -> Bool {
+  every other: Text {
+    other == name or identical(@registers.get(other), before.registers.get(other))
+  }
+}
+
 // The call that checks these scans, or none if one is missing.
 spec fn call_about(scans: Map<Page, Text>, id: CheckId) -> Call? {
   first = try scans.get(id.page)
@@ -182,6 +188,9 @@ spec fn answer_behind(state: State) -> CheckAnswer? {
 
 // `declared` gives each register's number of pages.
 pub fn Intake.new(declared: Map<Text, Page>, limits: Limits) -> Intake {
+  claim every name: Text { result.registers.get(name)?.pages == declared.get(name) }
+  claim result.is_reading_feed() and result.limits == limits
+
   Intake {
     registers: Map.of_pairs(declared.map((name, pages) => (name, Register.new(pages)))),
     limits,
@@ -372,9 +381,18 @@ fn Intake.put_scan(edit self, name: Str, page: Page, scan: Str) {
     @slots[at] == if is_stale { :abandoned } else { before }
   }
 
-  claim every other: Text {
-    other == name or identical(@registers.get(other), (old @registers).get(other))
-  }
+  // It resets the checks of that page, and no others.
+  claim @has_same_registers_but(name, old self)
+  claim (old @registers).get(name) is some(before)
+    and @registers.get(name) is some(register)
+    and every id: CheckId {
+      register.check(id)
+        == if includes(id.kind, id.page, page) {
+          Check { kind: id.kind, page: id.page }
+        } else {
+          before.check(id)
+        }
+    }
 
   edit register = register_in(edit @registers, name)
   withdraw(edit @ready, edit @slots, name, register.checks_of(page))
@@ -492,6 +510,18 @@ pub fn Intake.is_abandoned(self, slot: Int) -> Bool { @slots[slot] is :abandoned
 // Takes the outcome of the slot's check call (R7). One that passed its deadline has `failed`.
 pub fn Intake.finish_check(edit self, slot: Int, answer: CheckAnswer) -> AfterCall {
   require 0 <= slot < @slots.size and @slots[slot] is :checking(_, _) | :abandoned
+
+  // R7: only a failure is retried, until T calls have been made. No other check changes.
+  claim if (old @slots)[slot] is :checking(name, id) {
+    (old @registers).get(name) is some(before)
+      and @registers.get(name) is some(register)
+      and (result is :retry) == (answer is :failed and before.check(id).calls < @limits.tries)
+      and register.check(id).calls
+        == before.check(id).calls + (if result is :retry { 1 } else { 0 })
+      and (result is :retry or answer_behind(register.check(id).state) == answer)
+      and register.differs_only_in(id, before)
+      and @has_same_registers_but(name, old self)
+  }
 
   // A late answer changes nothing, not even a count of calls.
   claim if (old @slots)[slot] is :abandoned {
