@@ -1,5 +1,7 @@
 // The state of a run, and the rules for changing it. Nothing here waits or reads a clock. The
 // runner makes the calls, and reports how each one ended.
+part proofs/intake
+
 import ./checks { Check, CheckId, State, includes, is_within }
 import ./judging { Events, Hold, Verdict }
 import ./limits { Limits, Page }
@@ -214,32 +216,9 @@ pub fn Intake.is_done(self) -> Bool {
     (every item: Item { not @ready.has(item) }) and every slot in @slots { slot.item() is none }
   }
 
-  prove if not @is_reading_feed()
-      and (every item: Item { not @ready.has(item) })
-      and every slot in @slots { slot.item() is none } {
-    every name, _ in @registers { @statuses.has(name) }
-  } by {
-    prove every name, register in @registers { @statuses.has(name) } by {
-      prove not @slots.has(:publishing(name))
-      if not @events.stopped {
-        prove not register.is_busy()
-        register.settles_to_a_verdict(@events)
-      }
-    }
-  }
-
+  proof @is_judged_when_idle()
   proof have_same_size(@statuses, @registers)
   not @is_reading_feed() and @statuses.size == @registers.size
-}
-
-proof fn have_same_size(statuses: Map<Text, Status>, registers: Map<Text, Register>) {
-  require every name, _ in statuses { registers.has(name) }
-  claim (statuses.size == registers.size) == every name, _ in registers { statuses.has(name) }
-
-  pigeonhole(statuses.keys(), name => name, registers.keys())
-  if every name, _ in registers { statuses.has(name) } {
-    pigeonhole(registers.keys(), name => name, statuses.keys())
-  }
 }
 
 // Moves the state out of the port that holds it, which saves copying it.
@@ -298,12 +277,6 @@ pub fn Intake.finish_feed_call(edit self, answer: FeedAnswer) {
           @ready,
           @statuses,
         )
-      }
-
-      invariant every other: Text {
-        every id: CheckId {
-          @ready.has(:check(other, id)) == (old @ready).has(:check(other, id))
-        }
       }
 
       prove is_settled(name, @ready, @slots) == not register.is_busy()
@@ -481,7 +454,6 @@ pub fn Intake.start_call(edit self, slot: Int) -> Call? {
       prove register.may_begin(id)
       prove register.standing(@events) is :too_early
       register.begin_call(id)
-      prove register.check(id).state is :running
       prove register.standing(@events) is :too_early
       check_call(register, id)
     }
@@ -644,7 +616,6 @@ pub fn Intake.stop(edit self) {
   @ready = Queue.new()
 
   for slot in 0..@slots.size {
-    invariant @slots.size == (old @slots).size
     invariant every other: Text { @registers.has(other) == (old @registers).has(other) }
     invariant every other, _ in @publish_calls {
       identical(@registers.get(other), (old @registers).get(other))
