@@ -1,6 +1,7 @@
 # Notes
 
 ## Open questions
+- P6 allows 200 ms at any size, but a batch is applied as a whole (R3) and the report has no limit of size, so a large enough run can't meet it. Should P6 name a size, or leave out the printing? We finish the batch and print the whole report, however long that takes. README.md has the times.
 - Do the scenario's rules for numbers hold for options too? We assume so: `--workers 04` and `--workers +4` are usage errors.
 - What comes first when a stop and an answer are due in the same millisecond, as with `stop 0` and `batch 0`? We let either win.
 
@@ -15,6 +16,8 @@
 ## Other rules
 - An option and its value are two arguments. Before SCENARIO, any other argument that starts with `-` is an unknown option, including `--help`, `--` and `--workers=2`.
 - Signals count as a stop from the moment that SCENARIO has been read. Before then they end the program as usual, so it can be interrupted while it waits for a pipe.
+- `stop MS` counts from when SCENARIO has been parsed, as the first feed call does.
+- A stop that comes while a batch is being applied leaves all of that batch's deliveries in the report.
 - A stop or a signal that comes after all work is done changes nothing, and the report is printed whole.
 - A call whose MS is 0 always meets its deadline.
 - Control characters in an error's path or reason are escaped, so that it stays one line.
