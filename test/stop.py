@@ -64,6 +64,20 @@ def stop_by_operator(stop_ms, lines, report, deadline_ms=HOUR_MS):
     return finish(process, time.monotonic() + stop_ms / 1000, report)
 
 
+def stop_while_suspended(number, lines, report):
+    """Suspends the program, as Ctrl-Z does, until all that's due by 2200 ms is overdue. The signal,
+    if there is one, comes before any of that."""
+    process = start(lines, HOUR_MS)
+    wait_until_idle(process)
+    process.send_signal(signal.SIGSTOP)
+    time.sleep(0.1)
+    if number:
+        process.send_signal(number)
+    time.sleep(2.2)
+    process.send_signal(signal.SIGCONT)
+    finish(process, time.monotonic(), report)
+
+
 def expect_within(limit_ms, title, measure):
     """A busy machine can only add time, so the best of five runs is what counts."""
     times = []
@@ -153,7 +167,24 @@ def test_stop_during_judging():
     lines = [f"register {name} 1" for name in ["ash", *others]]
     lines += ["batch 0 ok ash:1:a", "batch 300 ok"]
     report = ["ash: held stopped", "  page 1 a pass 1", *stopped_report(others, 1, None)[:-1]]
-    stop_by_operator(305, lines, [*report, "deliveries: accepted 1, repeated 0, refused 0"])
+    report.append("deliveries: accepted 1, repeated 0, refused 0")
+    stop_by_operator(305, lines, report)
+
+    # Here the slot wakes by itself, since its look has answered during the judging.
+    stop_by_operator(340, [*lines, "look a 305 pass"], report)
+
+
+def test_stop_while_suspended():
+    """The answers that piled up meanwhile start nothing (R11)."""
+    ash = ["register ash 1", "batch 0 ok ash:1:ash_1"]
+    cancelled = stopped_report(["ash"], 1, "cancelled 1")
+    stop_while_suspended(signal.SIGTERM, [*ash, "look ash_1 2000 pass"], cancelled)
+    stop_while_suspended(signal.SIGINT, [*ash, "look ash_1 2000 reject"], cancelled)
+
+    passed = stopped_report(["ash"], 1, "pass 1")
+    stop_while_suspended(None, [*ash, "look ash_1 2000 pass", "stop 2200"], passed)
+    failed = ["ash: failed", *passed[1:]]
+    stop_while_suspended(None, [*ash, "publish ash 2000 fail", "stop 2200"], failed)
 
 
 if not os.path.exists("/proc/self/stat"):
@@ -168,3 +199,4 @@ test_huge_report()
 test_instant_calls()
 test_stop_during_a_batch()
 test_stop_during_judging()
+test_stop_while_suspended()
