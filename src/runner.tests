@@ -1,5 +1,6 @@
 // Whole runs in simulated time, with a spy between the runner and the scenario's player.
 import sim
+import sockets { FakeSignals }
 import ./limits { Tries, Workers }
 import ./model { Model }
 import ./player { Lines, Player }
@@ -12,9 +13,15 @@ const deadline_ms = 1000
 // One check or publish call, with its times from the start of the run.
 data Span { call: Call, began: Duration, ended: Duration = forever, was_answered: Bool = false }
 
-data Trace { start: MonotonicTime, spans: List<Span> = [], under_way: Int = 0, peak: Int = 0 }
+data Trace {
+  start: MonotonicTime,
+  spans: List<Span> = [],
+  under_way: Int = 0,
+  peak: Int = 0,
+  feed_calls: List<Duration> = [],  // when each began
+}
 
-shared port Tracing = Trace { begin, end, snapshot }
+shared port Tracing = Trace { begin, end, begin_feed_call, snapshot }
 
 fn Trace.begin(edit self, call: Call) -> Int {
   @under_way += 1
@@ -29,12 +36,22 @@ fn Trace.end(edit self, index: Int, was_answered: Bool) {
   @spans[index].was_answered = was_answered
 }
 
+fn Trace.begin_feed_call(edit self) { @feed_calls.push(Clock.monotonic() - @start) }
+
+// When each call began, apart from the operator's.
+fn Trace.beginnings(self) -> List<Duration> { @feed_calls + @spans.map(span => span.began) }
+
 fn Trace.snapshot(self) -> Trace { self }
 
 data Spy {}
 
 Spy is Outside {
-  forward read_feed, wait_for_operator
+  forward wait_for_operator
+
+  fn read_feed(self) -> Outside.read_feed {
+    Tracing.begin_feed_call()
+    Outside.read_feed()
+  }
 
   fn look(self, scan: Str) -> Outside.look {
     index = Tracing.begin(:look(scan))
@@ -60,17 +77,36 @@ Spy is Outside {
 
 data Outcome { intake: Intake, trace: Trace, took: Duration }
 
-fn run_spied(text: Str, workers: Workers, tries: Tries) -> Outcome {
+// When a SIGTERM comes, and when the program stalls, as it does if it's suspended or busy.
+data Upsets { signal: Duration? = none, stall: Duration = forever }
+
+const stall_length = 1500ms
+
+fn run_spied(text: Str, workers: Workers, tries: Tries, upsets: Upsets = Upsets {}) -> Outcome {
   sim.set_max_delay(0ms)
   parsed = scenario.parse(text)
+  limits = Limits { workers, deadline_ms, tries }
   start = Clock.monotonic()
   with Lines = copy parsed.script,
       Tracing = Trace { start },
+      Signals = FakeSignals.new(),
       Outside = Player {},
       Outside = Spy {} {
-    intake = run(parsed.registers, Limits { workers, deadline_ms, tries }, () => false)
+    if upsets.signal is some(delay) { Signals.after(delay, :term) }
+    intake = sockets.receive_signals(
+      [:term],
+      signals => tasks.cancel_when(
+        () => run(parsed.registers, limits, () => signals.next() is not none),
+        () => stall_after(upsets.stall),
+      ),
+    )
     Outcome { intake, trace: Tracing.snapshot(), took: Clock.monotonic() - start }
   }
+}
+
+fn stall_after(delay: Duration) {
+  if tasks.sleep(delay) is :woke { sim.block_core(stall_length) }
+  _ = tasks.sleep(forever)
 }
 
 fn answer_of<T>(take reply: Reply<T>) -> T? {
@@ -146,6 +182,30 @@ test "P6: after a stop, only the publishes under way are waited for" (
       expect publishes.all(it => it.was_answered or (it.ended - it.began).ms() == deadline_ms)
       expect outcome.took <= stop or publishes.any(it => it.ended == outcome.took)
       expect (outcome.took - stop).ms() <= deadline_ms
+    }
+  }
+}
+
+test "no call begins after a stop, however far the program has fallen behind" (
+  story: u64,
+  workers: Workers,
+  tries: Tries,
+  is_signal: Bool,
+) {
+  text = samples.scenario_text(story, story, deadline_ms + 200)
+  unstopped = run_spied(text, workers, tries)
+
+  // The program stalls as each call begins, and the stop comes early or late in that stall.
+  for stall in Set.of(unstopped.trace.beginnings()) {
+    for stop in [stall + 1ms, stall + stall_length - 1ms] {
+      outcome = if is_signal {
+        run_spied(text, workers, tries, Upsets { stall, signal: stop })
+      } else {
+        run_spied("{text}stop {stop.ms()}", workers, tries, Upsets { stall })
+      }
+
+      expect outcome.trace.beginnings().all(began => began <= stop)
+      expect outcome.intake.events.stopped or stop >= unstopped.took
     }
   }
 }
