@@ -18,6 +18,7 @@
 - Signals count as a stop from the moment that SCENARIO has been read. Before then they end the program as usual, so it can be interrupted while it waits for a pipe.
 - `stop MS` counts from when SCENARIO has been parsed, as the first feed call does.
 - A stop that comes while a batch is being applied leaves all of that batch's deliveries in the report.
+- If the program is suspended or busy when a stop comes, nothing starts afterward, even if answers from before the stop were waiting. A signal goes ahead of all of those, so their checks are `cancelled`. The operator's stop only goes ahead of failures and missed deadlines.
 - A stop or a signal that comes after all work is done changes nothing, and the report is printed whole.
 - A call whose MS is 0 always meets its deadline.
 - Control characters in an error's path or reason are escaped, so that it stays one line.

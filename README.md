@@ -34,11 +34,11 @@ These hold for events in any order. They're about the run's state, which the tas
 - **The calls.** Only a slot's task makes check and publish calls. It makes the call that it was given, makes it again only when told to retry, and never hands in a `pass`, a `reject` or a publish's answer that the call didn't give.
 
 ## What's only tested
-- Everything about time: deadlines, cancelling calls, hearing a stop promptly, and waking a slot's task when there's work. So are the feed's and the operator's tasks, and that each slot has just one task. P4, P5 and P6 are tested on random scenarios in simulated time.
+- Everything about time: deadlines, cancelling calls, hearing a stop promptly, and waking a slot's task when there's work. So are the feed's and the operator's tasks, and that each slot has just one task. P4, P5 and P6 are tested on random scenarios in simulated time, as is that no call begins after a stop that comes while the program is stalled.
 - Whole runs, with their reports and exit codes, are compared with a plain model (src/model.tests) on events in random orders.
 - The command line, the scenario's format and the specification's examples have tests of their own.
 - test/large.sh runs the built program on 200,000 registers, and on registers of 9999 pages.
-- test/stop.py times P6 on the real clock, with real signals, in runs of up to 100,000 pages and 20,000 registers. It also stops runs in the middle of a large batch, of judging, and of calls that answer at once.
+- test/stop.py times P6 on the real clock, with real signals, in runs of up to 100,000 pages and 20,000 registers. It also stops runs in the middle of a large batch, of judging, and of calls that answer at once, and while they're suspended.
 
 It isn't proved that the program never panics. That a task hands in an outcome only for a slot that has such a call is checked at run time.
 

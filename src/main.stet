@@ -39,9 +39,7 @@ fn play(file: [u8], limits: Limits, signals: SignalQueue) -> u8 {
     return io.report(bad_scenario, "malformed: line {e.line_number}")
   }
 
-  intake = with Lines = script, Outside = Player {} {
-    runner.run(registers, limits, () => signals.next() is not none)
-  }
+  intake = with Lines = script, Outside = Player {} { runner.run(registers, limits, signals) }
 
   io.with_stdout(add => report.write(intake, add)) catch e {
     return io.report(lost_output, "the report is incomplete: {e}")

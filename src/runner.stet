@@ -2,10 +2,14 @@
 //
 // Tasks switch only at waits. No task waits between asking the Desk what to do and beginning that
 // call, so the Desk's state is never stale, and a cancel can't slip in before the call.
+//
+// If the program has been suspended or busy, a stop may be waiting its turn behind other tasks. So
+// before a task asks what to do, it calls `hear_stop`.
+import sockets { SignalQueue }
 import tasks { Notify }
 import ./intake { AfterCall, Call, Intake }
 import ./limits { Limits, Page }
-import ./outside { Outside }
+import ./outside { CheckAnswer, Outside, PublishAnswer }
 
 shared port Desk = Intake {
   is_done,
@@ -19,20 +23,29 @@ shared port Desk = Intake {
   hand_over,
 }
 
+// Every stop that came before `time` has been heard.
+type Heard { time: MonotonicTime? = none }
+
+shared port Hearing = Heard { is_behind, catch_up_to }
+
+// Looking for a stop costs more than an instant call does, so it's only done once a millisecond.
+fn Heard.is_behind(self, now: MonotonicTime) -> Bool {
+  time = @time else return true
+  now - time >= 1ms
+}
+
+fn Heard.catch_up_to(edit self, time: MonotonicTime) { @time = max(@time else time, time) }
+
 type Runner {
   deadline: Duration,
+  signals: read SignalQueue,
   changed: Notify,  // An item may be ready, or all work may be done.
   cancel_feed: Notify,
   cancel_slot: List<Notify>,
 }
 
-// Runs until all work is done, and returns the final state. `wait_for_signal` returns true at a
-// signal to stop, and false if it's cancelled first.
-pub fn run(
-  registers: Map<Text, Page>,
-  limits: Limits,
-  wait_for_signal: concurrent fn() -> Bool,
-) -> Intake {
+// Runs until all work is done, and returns the final state. Any of the `signals` is a stop.
+pub fn run(registers: Map<Text, Page>, limits: Limits, signals: SignalQueue) -> Intake {
   // Only a slot's task makes a check or publish call.
   claim never uses Outside.look except [Runner.work_in]
   claim never uses Outside.join except [Runner.work_in]
@@ -40,16 +53,17 @@ pub fn run(
 
   runner = Runner {
     deadline: Duration.from_ms(limits.deadline_ms),
+    signals,
     changed: Notify.new(),
     cancel_feed: Notify.new(),
     cancel_slot: List.filled_by(limits.workers, _ => Notify.new()),
   }
 
-  with Desk = Intake.new(registers, limits) {
+  with Desk = Intake.new(registers, limits), Hearing = Heard {} {
     _ = tasks.race(
       () => runner.work(),
       () => runner.stop_after(wait_for_operator),
-      () => runner.stop_after(wait_for_signal),
+      () => runner.stop_after(() => signals.next() is not none),
     )
     Desk.hand_over()
   }
@@ -63,14 +77,13 @@ fn Runner.work(self) {
 }
 
 fn Runner.read_feed(self) {
-  while Desk.is_reading_feed() {
-    outcome = @call(@cancel_feed, () => Outside.read_feed())
-    answered = Clock.monotonic()
-    Desk.finish_feed_call(if take outcome is :ok(answer) { answer } else { :failed })
+  loop {
+    @hear_stop()
+    if not Desk.is_reading_feed() { return }
 
-    // That takes long for a large batch, or when the feed's end has many registers judged. A stop
-    // that came meanwhile has to be heard before the slots are woken to start anything (R11).
-    if Clock.monotonic() - answered >= 1ms { _ = tasks.sleep(0s) }
+    outcome = @call(@cancel_feed, () => Outside.read_feed())
+    @hear_signal()
+    Desk.finish_feed_call(if take outcome is :ok(answer) { answer } else { :failed })
     @cancel_abandoned_calls()
     @changed.wake_all()
   }
@@ -88,7 +101,10 @@ fn Runner.work_in(self, slot: Int) {
         == Desk.start_call.calls.count(start => start.result is some(some(_)))
   }
 
-  while not Desk.is_done() {
+  loop {
+    @hear_stop()
+    if Desk.is_done() { return }
+
     call = Desk.start_call(slot) else {
       if @changed.wait() is not :woke { panic("only calls are cancelled, and never a slot's task") }
       continue
@@ -129,17 +145,29 @@ fn Runner.attempt(self, slot: Int, call: Call) -> AfterCall {
   match call {
     :look(scan) => {
       outcome = @call(cancel, () => Outside.look(scan))
-      Desk.finish_check(slot, if outcome is :ok(answer) { answer } else { :failed })
+      @finish_check(slot, if outcome is :ok(answer) { answer } else { :failed })
     }
     :join(first, second) => {
       outcome = @call(cancel, () => Outside.join(first, second))
-      Desk.finish_check(slot, if outcome is :ok(answer) { answer } else { :failed })
+      @finish_check(slot, if outcome is :ok(answer) { answer } else { :failed })
     }
     :publish(name) => {
       outcome = tasks.limit_waits(@deadline, () => Outside.publish(name))
-      Desk.finish_publish(slot, if outcome is :ok(answer) { answer } else { none })
+      @finish_publish(slot, if outcome is :ok(answer) { answer } else { none })
     }
   }
+}
+
+// These hand in an outcome. A failure may be retried, so any stop has to be heard first. Other
+// answers start nothing, and keep their turn ahead of an operator's stop that came after them.
+fn Runner.finish_check(self, slot: Int, answer: CheckAnswer) -> AfterCall {
+  if answer is :failed { @hear_stop() } else { @hear_signal() }
+  Desk.finish_check(slot, answer)
+}
+
+fn Runner.finish_publish(self, slot: Int, answer: PublishAnswer?) -> AfterCall {
+  if answer == :failed { @hear_stop() } else { @hear_signal() }
+  Desk.finish_publish(slot, answer)
 }
 
 // Makes a call that gives up at its deadline (R8), or when `cancel` is woken.
@@ -156,14 +184,37 @@ fn Runner.cancel_abandoned_calls(self) {
 // Stops the run if `wait_for_request` returns true. It then waits to be cancelled, since ending
 // would win the race and cancel the publish calls.
 fn Runner.stop_after(self, wait_for_request: fn() -> Bool) {
-  if wait_for_request() {
-    Desk.stop()
-    @cancel_feed.wake_all()
-    @cancel_abandoned_calls()
-    @changed.wake_all()
-  }
-
+  if wait_for_request() { @stop() }
   _ = tasks.sleep(forever)
+}
+
+// Lets a stop that has already come take effect (R11).
+fn Runner.hear_stop(self) {
+  // Another task may take long over its turn, as with a large batch, and put this one behind again.
+  // The bound is for a machine so slow that it's always behind.
+  for _ in 0..4 {
+    now = Clock.monotonic()
+    if not Hearing.is_behind(now) { return }
+
+    // The first sleep gets the operator's task woken, but maybe behind this one, and the second
+    // lets it run.
+    _ = tasks.sleep(0s)
+    _ = tasks.sleep(0s)
+    @hear_signal()
+    Hearing.catch_up_to(now)
+  }
+}
+
+// A signal's task can wake after those whose answers came later, so they have to look for it.
+fn Runner.hear_signal(self) {
+  if Hearing.is_behind(Clock.monotonic()) and @signals.next(wait: 0s) is not none { @stop() }
+}
+
+fn Runner.stop(self) {
+  Desk.stop()
+  @cancel_feed.wake_all()
+  @cancel_abandoned_calls()
+  @changed.wake_all()
 }
 
 fn wait_for_operator() -> Bool { Outside.wait_for_operator() is :stop }

@@ -158,7 +158,13 @@ def test_stop_during_a_batch():
     """The batch is applied whole (R3), but none of its checks starts (R11)."""
     lines = [f"register {name} 9999" for name in names(50)]
     lines.append("batch 100 ok " + " ".join(deliveries(name, 9999) for name in names(50)))
-    stop_by_operator(120, lines, stopped_report(names(50), 9999, "waiting 0"))
+    report = stopped_report(names(50), 9999, "waiting 0")
+    stop_by_operator(120, lines, report)
+
+    # Here a slot wakes by itself, since its look has answered during the batch.
+    lines = ["register ash 1", "batch 0 ok ash:1:a", "look a 110 pass", *lines]
+    report = ["ash: held stopped", "  page 1 a pass 1", *report[:-1]]
+    stop_by_operator(180, lines, [*report, "deliveries: accepted 499951, repeated 0, refused 0"])
 
 
 def test_stop_during_judging():
@@ -167,11 +173,7 @@ def test_stop_during_judging():
     lines = [f"register {name} 1" for name in ["ash", *others]]
     lines += ["batch 0 ok ash:1:a", "batch 300 ok"]
     report = ["ash: held stopped", "  page 1 a pass 1", *stopped_report(others, 1, None)[:-1]]
-    report.append("deliveries: accepted 1, repeated 0, refused 0")
-    stop_by_operator(305, lines, report)
-
-    # Here the slot wakes by itself, since its look has answered during the judging.
-    stop_by_operator(340, [*lines, "look a 305 pass"], report)
+    stop_by_operator(305, lines, [*report, "deliveries: accepted 1, repeated 0, refused 0"])
 
 
 def test_stop_while_suspended():
