@@ -432,6 +432,17 @@ pub fn Intake.start_call(edit self, slot: Int) -> Call? {
   claim @slots == (old @slots).with_item_at(slot, @slots[slot])
   claim if result is some(call) { @given.get(slot) == call }
 
+  // A check's first call counts as one, so it has all T tries (R7). No other check changes.
+  claim if @slots[slot] is :checking(name, id) {
+    (old @registers).get(name) is some(before)
+      and @registers.get(name) is some(register)
+      and register.check(id).calls == 1
+      and register.differs_only_in(id, before)
+      and @has_same_registers_but(name, old self)
+  } else {
+    identical(@registers, old @registers)
+  }
+
   // A publish call begins only for a register that's fit now, and for which none has begun before.
   claim if result is some(:publish(name)) {
     @slots[slot] == :publishing(name)

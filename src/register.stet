@@ -12,6 +12,7 @@ pub type Register {
   claim every id, check in @checks { check.kind == id.kind and check.page == id.page }
   claim every id, _ in @checks { is_within(id, @pages) }
   claim every page, _ in @scans { page <= @pages }
+  claim every _, check in @checks { check.state is not :waiting or check.calls == 0 }
 
   // R4: no check has begun without what it needs.
   claim every id, check in @checks {
@@ -116,6 +117,7 @@ fn Register.look_passed(self, page: Page) -> Bool {
 pub fn Register.begin_call(edit self, id: CheckId) {
   proved require @may_begin(id) or @check(id).state is :running
   claim @check(id).state is :running and @check(id).calls == (old self).check(id).calls + 1
+  claim if (old self).may_begin(id) { @check(id).calls == 1 }
   claim @differs_only_in(id, old self)
   claim every other: CheckId {
     @may_begin(other) == (other != id and (old self).may_begin(other))
@@ -126,7 +128,7 @@ pub fn Register.begin_call(edit self, id: CheckId) {
 }
 
 pub fn Register.settle(edit self, id: CheckId, state: State) {
-  proved require @check(id).state is :running
+  proved require @check(id).state is :running and state is not :waiting
   claim @check(id) == Check { ..(old self).check(id), state }
   claim @differs_only_in(id, old self)
 
