@@ -141,6 +141,15 @@ pub type Intake {
     }
   }
 
+  // Only the feed's answers change what's known of the feed and its deliveries (R2, R3).
+  claim every method except [hand_over, finish_feed_call, deliver] {
+    @counts == old @counts
+      and identical(@places, old @places)
+      and @feed_failures == old @feed_failures
+      and @events.feed_ended == old @events.feed_ended
+      and @events.feed_lost == old @events.feed_lost
+  }
+
   // A slot is only filled by starting a call, and only freed when that call has returned (P5).
   claim every method except [hand_over, start_call, finish_check, finish_publish] {
     every at, before in old @slots {
@@ -319,6 +328,13 @@ fn Intake.deliver(edit self, delivery: Delivery) {
 
   claim every other: Text {
     other == scan or @places.get(other) == (old @places).get(other)
+  }
+
+  // R5: the checks that don't read that page keep their state, their count and their calls.
+  claim every owner, before in old @registers {
+    @registers.get(owner) is some(register) and every id: CheckId {
+      (owner == name and includes(id.kind, id.page, page)) or register.check(id) == before.check(id)
+    }
   }
 
   place = @place_for(delivery) else {
