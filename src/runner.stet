@@ -117,7 +117,7 @@ fn Runner.work_in(self, slot: Int) {
 
 fn Runner.attempt(self, slot: Int, call: Call) -> AfterCall {
   // It makes that one call, and no other.
-  claim Outside.look.calls.size + Outside.join.calls.size + Outside.publish.calls.size <= 1
+  claim Outside.look.calls.size + Outside.join.calls.size + Outside.publish.calls.size == 1
   claim before Outside.look(scan) { call == :look(scan) }
   claim before Outside.join(first, second) { call == :join(first, second) }
   claim before Outside.publish(name) { call == :publish(name) }
@@ -133,6 +133,16 @@ fn Runner.attempt(self, slot: Int, call: Call) -> AfterCall {
   claim before Desk.finish_publish(in_slot, answer) {
     in_slot == slot
       and (answer is none or (answer is some(given) and Outside.publish returned :ok(given)))
+  }
+
+  // Nor is an answer that came ever passed off as a failure, or as none.
+  claim before Desk.finish_check(_, answer) {
+    (every Outside.look returned outcome { outcome is not :ok(_) or outcome == :ok(answer) })
+      and every Outside.join returned outcome { outcome is not :ok(_) or outcome == :ok(answer) }
+  }
+
+  claim before Desk.finish_publish(_, answer) {
+    every Outside.publish returned outcome { outcome is not :ok(_) or answer is not none }
   }
 
   claim if call is :publish(_) {
