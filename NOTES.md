@@ -1,9 +1,11 @@
 # Notes
 
 ## Open questions
-- P6 allows 200 ms at any size, but a batch is applied as a whole (R3) and the report has no limit of size, so a large enough run can't meet it. Should P6 name a size, or leave out the printing? We finish the batch and print the whole report, however long that takes. README.md has the times.
+- P6 allows 200 ms at any size, but a batch is applied as a whole (R3) and neither the scenario nor the report has a limit of size, so a large enough run can't meet it. Should P6 name a size, or leave out the printing? We finish the batch and print the whole report, however long that takes. README.md has the times.
+- Should a signal that comes while SCENARIO is still being read count as a stop (R11)? There are no registers to report on yet, so we let it end the program as usual, with no report and no exit code 4. That way it can be interrupted while it waits for a pipe.
+- Should a signal end a program whose report nobody is reading? We ignore it, as R11 does a later stop, so the program waits until its output is read or closed.
 - Do the scenario's rules for numbers hold for options too? We assume so: `--workers 04` and `--workers +4` are usage errors.
-- What comes first when a stop and an answer are due in the same millisecond, as with `stop 0` and `batch 0`? We let either win.
+- What comes first when a stop and an answer are due within a millisecond of each other, as with `stop 0` and `batch 0`? We let either win.
 
 ## Rules that must always hold
 1. A register is published only when the feed has ended normally, every page is there, and every look and join of its current scans has passed.
@@ -15,7 +17,6 @@
 
 ## Other rules
 - An option and its value are two arguments. Before SCENARIO, any other argument that starts with `-` is an unknown option, including `--help`, `--` and `--workers=2`.
-- Signals count as a stop from the moment that SCENARIO has been read. Before then they end the program as usual, so it can be interrupted while it waits for a pipe.
 - `stop MS` counts from when SCENARIO has been parsed, as the first feed call does.
 - A stop that comes while a batch is being applied leaves all of that batch's deliveries in the report.
 - If the program is suspended or busy when a stop comes, nothing starts afterward, even if answers from before the stop were waiting. A signal goes ahead of all of those, so their checks are `cancelled`. The operator's stop only goes ahead of failures and missed deadlines.
