@@ -32,7 +32,7 @@ pub data Counts { accepted: Int = 0, repeated: Int = 0, refused: Int = 0 }
 
 spec fn Counts.total(self) -> Int { @accepted + @repeated + @refused }
 
-data Place { name: Text, page: Page }
+pub data Place { name: Text, page: Page }
 
 pub type Intake {
   pub readonly registers: Map<Text, Register>,
@@ -179,7 +179,7 @@ spec fn Intake.has_same_registers_but(self, name: Str, before: Intake) -> Bool {
 }
 
 // The call that checks these scans, or none if one is missing.
-spec fn call_about(scans: Map<Page, Text>, id: CheckId) -> Call? {
+pub spec fn call_about(scans: Map<Page, Text>, id: CheckId) -> Call? {
   first = try scans.get(id.page)
   match id.kind {
     :look => :look(first)
@@ -188,7 +188,7 @@ spec fn call_about(scans: Map<Page, Text>, id: CheckId) -> Call? {
 }
 
 // The answer that leaves a check in this state (R7).
-spec fn answer_behind(state: State) -> CheckAnswer? {
+pub spec fn answer_behind(state: State) -> CheckAnswer? {
   match state {
     :pass => :pass
     :reject => :reject

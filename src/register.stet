@@ -142,6 +142,15 @@ pub fn Register.settle(edit self, id: CheckId, state: State) {
   @checks[id] = Check { ..@check(id), state }
 }
 
+// Gives a check the result that an earlier run recorded (R14).
+pub fn Register.restore(edit self, id: CheckId, state: State, calls: Size) {
+  proved require @may_begin(id) and state is :pass | :reject
+  claim @check(id) == Check { kind: id.kind, page: id.page, state, calls }
+  claim @differs_only_in(id, old self)
+
+  @checks[id] = Check { kind: id.kind, page: id.page, state, calls }
+}
+
 pub spec fn Register.differs_only_in(self, id: CheckId, before: Register) -> Bool {
   @pages == before.pages
     and identical(@scans, before.scans)

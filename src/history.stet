@@ -1,0 +1,97 @@
+// What earlier runs have left for this one (R14, R15), and the entries that a ledger tells it by.
+import bytes { Bytes }
+import ./checks { CheckId }
+import ./intake { Call, Place, Status, answer_behind, call_about }
+import ./judging { Events }
+import ./limits { Page }
+import ./outside { CheckAnswer }
+import ./register { Register }
+
+// One change that carries over.
+pub type Entry =
+  | declared(name: Text, pages: Page)
+  | accepted(name: Text, page: Page, scan: Text)
+  | checked(name: Text, id: CheckId, has_passed: Bool, calls: Size)
+  | publishing(name: Text)  // A publish call may begin.
+  | published(name: Text)
+  | unpublished(name: Text)  // Each publish call failed, or none began.
+
+pub Entry is Bytes { is_saved = true }
+
+pub type History {
+  pub readonly registers: Map<Text, Register> = Map(),
+  // where each scan was accepted, even if it's since been replaced
+  pub readonly places: Map<Text, Place> = Map(),
+  pub readonly closed: Map<Text, Status> = Map(),
+  // For the proofs alone: the call behind each `checked` entry, with its answer.
+  pub readonly heard: ProofOnly<SpecSet<(Call, CheckAnswer)>> =
+    proof_only(SpecSet<(Call, CheckAnswer)>()),
+}
+  // Whatever the entries were, no scan is on two pages, and a closed register is fit.
+  claim every name, register in @registers {
+    every page, scan in register.scans { @places.get(scan) == Place { name, page } }
+  }
+  claim every name, status in @closed {
+    status is :published | :unknown and @registers.get(name) is some(register) and register.is_fit()
+  }
+
+  // Only a `pass` or a `reject` carries over, and only for the scans that it was about.
+  claim every _, register in @registers {
+    every id: CheckId { register.check(id).state is :waiting | :pass | :reject }
+  }
+  claim every _, register in @registers {
+    every id: CheckId {
+      if answer_behind(register.check(id).state) is some(answer) {
+        call_about(register.scans, id) is some(call) and @heard.has((call, answer))
+      }
+    }
+  }
+
+pub fn History.new() -> History { History {} }
+
+// Takes the next entry. Returns false if no run could have recorded it here.
+pub fn History.apply(edit self, entry: Entry) -> Bool {
+  match entry {
+    :declared(name, pages) => {
+      if @registers.has(name) { return false }
+      @registers[name] = Register.new(pages)
+    }
+    :accepted(name, page, scan) => {
+      edit register = @registers.get(name) else return false
+      if page > register.pages or @places.has(scan) or @closed.has(name) { return false }
+      @places[scan] = Place { name, page }
+      register.put_scan(page, scan)
+    }
+    :checked(name, id, has_passed, calls) => {
+      edit register = @registers.get(name) else return false
+      if (id.kind is :join and id.page >= register.pages) or not register.is_ready(id) {
+        return false
+      }
+
+      register.restore(id, if has_passed { :pass } else { :reject }, calls)
+      @heard = proof_only(
+        if call_about(register.scans, id) is some(call) {
+          @heard.with_key((call, if has_passed { :pass } else { :reject }))
+        } else {
+          @heard
+        }
+      )
+    }
+    :publishing(name) => {
+      register = @registers.get(name) else return false
+      is_fit = register.judge(Events { feed_ended: true }) is :publishable
+      if @closed.has(name) or not is_fit { return false }
+      @closed[name] = :unknown
+    }
+    :published(name) => {
+      if @closed.get(name) != :unknown { return false }
+      @closed[name] = :published
+    }
+    :unpublished(name) => {
+      if @closed.get(name) != :unknown { return false }
+      _ = @closed.swap_remove(name)
+    }
+  }
+
+  true
+}

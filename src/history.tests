@@ -1,0 +1,62 @@
+import ./checks { Kind }
+
+pub fn passed(name: Str, kind: Kind, page: Page) -> Entry {
+  :checked(name, CheckId { kind, page }, true, 2)
+}
+
+pub fn of(entries: [Entry]) -> History {
+  var history = History.new()
+  for entry in entries { expect history.apply(entry) }
+  history
+}
+
+// The first of ash's three pages has passed, and bay is fit to publish.
+pub fn sample() -> List<Entry> {
+  [
+    :declared("ash", 3),
+    :declared("bay", 1),
+    :accepted("ash", 1, "old"),
+    :accepted("ash", 1, "a"),
+    :accepted("bay", 1, "z"),
+    passed("ash", :look, 1),
+    passed("bay", :look, 1),
+  ]
+}
+
+test "a result keeps its calls until its page is replaced" {
+  look = CheckId { kind: :look, page: 1 }
+  var history = of(sample())
+  expect history.registers.get("ash")?.check(look).calls == 2
+  expect history.apply(:accepted("ash", 1, "new"))
+  expect history.registers.get("ash")?.check(look).state == :waiting
+  expect history.places.keys() == ["old", "a", "z", "new"]
+}
+
+test "a publish is unknown until its outcome is recorded" {
+  var history = of(sample() + [:publishing("bay")])
+  expect history.closed.get("bay") == :unknown
+  expect history.apply(:unpublished("bay")) and history.closed.is_empty()
+  expect history.apply(:publishing("bay")) and history.apply(:published("bay"))
+  expect not history.apply(:unpublished("bay"))
+  expect history.closed.get("bay") == :published
+}
+
+test "an entry that no run could have recorded is refused" {
+  var history = of(sample() + [:publishing("bay")])
+  entry: Entry = each(
+    :declared("ash", 3),
+    :accepted("cob", 1, "new"),
+    :accepted("ash", 4, "new"),
+    :accepted("ash", 1, "old"),
+    :accepted("bay", 1, "new"),
+    passed("ash", :look, 1),
+    passed("ash", :look, 2),
+    passed("ash", :join, 1),
+    passed("ash", :join, 9999),
+    :publishing("ash"),
+    :publishing("bay"),
+    :published("ash"),
+    :unpublished("ash"),
+  )
+  expect not history.apply(entry)
+}
