@@ -95,3 +95,39 @@ pub fn History.apply(edit self, entry: Entry) -> Bool {
 
   true
 }
+
+pub data Conflict { name: Text }
+
+// Adds those of SCENARIO's registers that are new, and returns their entries.
+pub fn History.declare(edit self, declared: Map<Text, Page>) -> List<Entry> {
+  if @least_conflict(declared) is some(name) { fail Conflict { name } }
+
+  var entries = List<Entry>()
+  for name, pages in declared {
+    if @apply(:declared(name, pages)) { entries.push(:declared(name, pages)) }
+  }
+
+  entries
+}
+
+fn History.least_conflict(self, declared: Map<Text, Page>) -> Text? {
+  claim every name, pages in declared {
+    if @registers.get(name) is some(register) and register.pages != pages {
+      result is some(least) and least <= name
+    }
+  }
+
+  claim if result is some(name) {
+    @registers.get(name) is some(register)
+      and declared.get(name) is some(pages)
+      and register.pages != pages
+  }
+
+  var found: Text? = none
+  for name, pages in declared {
+    register = @registers.get(name) else continue
+    if register.pages != pages and not (found is some(least) and least < name) { found = name }
+  }
+
+  found
+}

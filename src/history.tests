@@ -60,3 +60,14 @@ test "an entry that no run could have recorded is refused" {
   )
   expect not history.apply(entry)
 }
+
+test "a register may be declared again, but only with the same pages" {
+  var history = of(sample())
+  expect history.declare(Map<Text, Page>.of_pairs([
+    ("bay", 2),
+    ("Yew", 1),
+    ("ash", 2),
+  ])) fails Conflict { name: "ash" }
+  expect history.declare(Map<Text, Page>.of_pairs([("bay", 1), ("Yew", 2)]))
+    == [:declared("Yew", 2)]
+}

@@ -3,6 +3,7 @@
 part proofs/intake
 
 import ./checks { Check, CheckId, State, includes, is_within }
+import ./history { History }
 import ./judging { Events, Hold, Verdict }
 import ./limits { Limits, Page }
 import ./outside { CheckAnswer, Delivery, FeedAnswer, PublishAnswer }
@@ -43,6 +44,7 @@ pub type Intake {
   slots: List<Slot>,
   ready: Queue = Queue.new(),
   publish_calls: Map<Text, Int> = Map(),
+  closed: Map<Text, Status> = Map(),  // by earlier runs
   // where each scan was accepted, even if it's since been replaced
   places: Map<Text, Place> = Map(),
   feed_failures: Int = 0,  // in a row
@@ -110,7 +112,9 @@ pub type Intake {
   // Until its publishing begins, a register is queued for it exactly when it's fit, and held
   // exactly when R9 or R11 says so, for that reason.
   claim every name: Text {
-    if @registers.get(name) is some(register) and not @publish_calls.has(name) {
+    if @registers.get(name) is some(register)
+        and not @publish_calls.has(name)
+        and not @closed.has(name) {
       is_recorded(register.standing(@events), name, @ready, @statuses)
     }
   }
@@ -131,6 +135,19 @@ pub type Intake {
   // A register whose publishing has begun is in a slot until it gets its status, and never after.
   claim every name: Text {
     @slots.has(:publishing(name)) == (@publish_calls.has(name) and not @statuses.has(name))
+  }
+
+  // A closed register keeps its status, scans and checks, and is never published again (R15).
+  claim every name, status in @closed {
+    @statuses.get(name) == status
+      and @registers.get(name) is some(register)
+      and register.is_fit()
+      and not @ready.has(:publish(name))
+      and not @publish_calls.has(name)
+  }
+  claim every method except [hand_over] {
+    identical(@closed, old @closed)
+      and every name, _ in @closed { identical(@registers.get(name), (old @registers).get(name)) }
   }
 
   // No change forgets that publishing has begun, or alters how it ended.
@@ -209,6 +226,41 @@ pub fn Intake.new(declared: Map<Text, Page>, limits: Limits) -> Intake {
   }
 }
 
+// Goes on from earlier runs (R14, R15).
+pub fn Intake.resume(take history: History, limits: Limits) -> Intake {
+  claim identical(result.registers, old history.registers)
+  claim identical(result.places, old history.places)
+  claim identical(result.closed, old history.closed)
+  claim result.counts == Counts {} and result.feed_failures == 0 and result.publish_calls.is_empty()
+  claim result.is_reading_feed() and result.limits == limits
+
+  ready = ready_checks(history.registers)
+  Intake {
+    registers: history.registers,
+    statuses: history.closed,
+    limits,
+    slots: List.filled(limits.workers, Slot.free),
+    ready,
+    closed: history.closed,
+    places: history.places,
+    heard: history.heard,
+  }
+}
+
+fn ready_checks(registers: Map<Text, Register>) -> Queue {
+  claim every item: Item {
+    result.has(item)
+      == (item is :check(name, id) and registers.get(name) is some(found) and found.may_begin(id))
+  }
+
+  var ready = Queue.new()
+  for name, register in registers {
+    for page, _ in register.scans { queue_ready_checks(edit ready, name, register, page) }
+  }
+
+  ready
+}
+
 // Whether all work is done (R12).
 pub fn Intake.is_done(self) -> Bool {
   claim result == (not @is_reading_feed() and every name, _ in @registers { @statuses.has(name) })
@@ -275,19 +327,25 @@ pub fn Intake.finish_feed_call(edit self, answer: FeedAnswer) {
 
   if not @events.is_feed_open() {
     for name, register in @registers {
-      invariant every other: Text {
-        is_recorded(
-          if @registers.get(other) is some(judged) and not _rest.has(other) {
-            judged.standing(@events)
-          } else {
-            :too_early
-          },
-          other,
-          @ready,
-          @statuses,
-        )
+      invariant every other, status in @closed {
+        @statuses.get(other) == status and not @ready.has(:publish(other))
       }
 
+      invariant every other: Text {
+        @closed.has(other)
+          or is_recorded(
+            if @registers.get(other) is some(judged) and not _rest.has(other) {
+              judged.standing(@events)
+            } else {
+              :too_early
+            },
+            other,
+            @ready,
+            @statuses,
+          )
+      }
+
+      if @closed.has(name) { continue }
       prove is_settled(name, @ready, @slots) == not register.is_busy()
       if is_settled(name, @ready, @slots) {
         proof register.settles_to_a_verdict(@events)
@@ -305,7 +363,7 @@ fn Intake.deliver(edit self, delivery: Delivery) {
   spec page = delivery.page
   spec scan = delivery.scan
   spec has_page = (old @registers).get(name) is some(register) and 1 <= page <= register.pages
-  spec is_accepted = has_page and not (old @places).has(scan)
+  spec is_accepted = has_page and not (old @places).has(scan) and not (old @closed).has(name)
   spec is_repeated = has_page
     and (old @places).get(scan) is some(first)
     and first.name == name
@@ -344,6 +402,11 @@ fn Intake.deliver(edit self, delivery: Delivery) {
 
   if @places.get(delivery.scan) is some(earlier) {
     if earlier == place { @counts.repeated += 1 } else { @counts.refused += 1 }
+    return
+  }
+
+  if @closed.has(place.name) {
+    @counts.refused += 1
     return
   }
 
@@ -619,7 +682,7 @@ fn publish_status(answer: PublishAnswer?, calls: Int, tries: Int, is_stopped: Bo
 
 // Stopping
 
-// Cancels the checks, and holds every register whose publishing hasn't begun (R11).
+// Cancels the checks, and holds every open register whose publishing hasn't begun (R11).
 pub fn Intake.stop(edit self) {
   spec is_ignored = old @events.stopped or (old self).is_done()
   claim if is_ignored { identical(self, old self) } else { @events.stopped }
@@ -684,14 +747,17 @@ pub fn Intake.stop(edit self) {
     invariant every item: Item { not @ready.has(item) }
     invariant every other: Text {
       @statuses.get(other)
-        == if @registers.has(other) and not _rest.has(other) and not @publish_calls.has(other) {
-          some(Status.held(:stopped))
-        } else {
-          (old @statuses).get(other)
-        }
+        == if @registers.has(other)
+            and not _rest.has(other)
+            and not @publish_calls.has(other)
+            and not @closed.has(other) {
+              some(Status.held(:stopped))
+            } else {
+              (old @statuses).get(other)
+            }
     }
 
-    if not @publish_calls.has(name) {
+    if not @publish_calls.has(name) and not @closed.has(name) {
       record(register.judge(@events), name, edit @ready, edit @statuses)
     }
   }

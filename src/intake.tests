@@ -149,6 +149,38 @@ test "a stop that comes after all work is done is ignored" {
   expect intake.statuses.get("ash") == :held(:missing)
 }
 
+// A later run, in which ash's first page has passed and bay's publish has no outcome.
+fn with_bay_closed() -> Intake {
+  Intake.resume(history.of(history.sample() + [:publishing("bay")]), Limits { tries: 1 })
+}
+
+test "a resumed run makes only the checks that have no result" {
+  earlier = history.of(history.sample() + [:accepted("ash", 2, "b")])
+  var intake = Intake.resume(earlier, Limits {})
+  for call in [Call.look("b"), :join("a", "b")] {
+    expect intake.start_call(0) == call
+    expect intake.finish_check(0, :pass) == :done
+  }
+
+  expect intake.start_call(0) is none
+  intake.finish_feed_call(:end)
+  expect intake.start_call(0) == :publish("bay")
+}
+
+test "a closed register refuses new scans, and earlier runs' scans keep their places" {
+  var intake = with_bay_closed()
+  intake.receive([("bay", 1, "new"), ("bay", 1, "z"), ("ash", 1, "old"), ("ash", 2, "old")])
+  expect intake.counts == Counts { repeated: 2, refused: 2 }
+  intake.receive([("ash", 2, "new")])
+  expect intake.counts.accepted == 1
+}
+
+test "a closed register keeps its status, however the run ends" {
+  var intake = with_bay_closed()
+  if each(true, false) { intake.stop() } else { intake.finish_feed_call(each(:end, :failed)) }
+  expect intake.is_done() and intake.statuses.get("bay") == :unknown
+}
+
 // A run and its model, with the call that the run has under way in each slot.
 type Pair { intake: Intake, model: Model, calls: List<Call?> }
 
