@@ -3,7 +3,7 @@
 part proofs/intake
 
 import ./checks { Check, CheckId, State, includes, is_within }
-import ./history { History }
+import ./history { Entry, History }
 import ./judging { Events, Hold, Verdict }
 import ./limits { Limits, Page }
 import ./outside { CheckAnswer, Delivery, FeedAnswer, PublishAnswer }
@@ -48,8 +48,10 @@ pub type Intake {
   // where each scan was accepted, even if it's since been replaced
   places: Map<Text, Place> = Map(),
   feed_failures: Int = 0,  // in a row
+  has_ledger: Bool = false,
+  unrecorded: List<Entry> = [],  // what the ledger has yet to be told, in order
   // For the proofs alone: the call that each slot was last given, and each check call that has
-  // ended, with its answer.
+  // ended, in any run, with its answer.
   given: ProofOnly<SpecMap<Int, Call>> = proof_only(SpecMap<Int, Call>()),
   heard: ProofOnly<SpecSet<(Call, CheckAnswer)>> = proof_only(SpecSet<(Call, CheckAnswer)>()),
 }
@@ -174,6 +176,12 @@ pub type Intake {
     }
   }
 
+  // No entry is dropped or changed until it has been recorded.
+  claim every method except [hand_over, mark_recorded] {
+    @has_ledger == old @has_ledger
+      and every at, entry in old @unrecorded { @unrecorded.get(at) == entry }
+  }
+
 // Whether the queue and the statuses show this verdict on the named register.
 spec fn is_recorded(
   verdict: Verdict,
@@ -226,8 +234,14 @@ pub fn Intake.new(declared: Map<Text, Page>, limits: Limits) -> Intake {
   }
 }
 
-// Goes on from earlier runs (R14, R15).
-pub fn Intake.resume(take history: History, limits: Limits) -> Intake {
+// Goes on from earlier runs (R14, R15). `unrecorded` is the part of `history` that the ledger
+// lacks.
+pub fn Intake.resume(
+  take history: History,
+  take unrecorded: List<Entry>,
+  limits: Limits,
+) -> Intake {
+  claim result.has_ledger and result.unrecorded == old unrecorded
   claim identical(result.registers, old history.registers)
   claim identical(result.places, old history.places)
   claim identical(result.closed, old history.closed)
@@ -243,6 +257,8 @@ pub fn Intake.resume(take history: History, limits: Limits) -> Intake {
     ready,
     closed: history.closed,
     places: history.places,
+    has_ledger: true,
+    unrecorded,
     heard: history.heard,
   }
 }
@@ -284,6 +300,19 @@ pub fn Intake.is_done(self) -> Bool {
 
 // Moves the state out of the port that holds it, which saves copying it.
 pub fn Intake.hand_over(edit self) -> Intake { replace(edit self, Intake.new(Map(), @limits)) }
+
+// The ledger
+
+// These never end partway through a batch, which is applied in one call (R16).
+pub fn Intake.unrecorded_entries(self) -> List<Entry> { @unrecorded }
+
+// Takes the news that the first `count` of those are safe in the ledger.
+pub fn Intake.mark_recorded(edit self, count: Size) {
+  require count <= @unrecorded.size
+  claim @unrecorded == (old @unrecorded)[count..] and @has_ledger == old @has_ledger
+
+  @unrecorded.remove_range(0, count)
+}
 
 // The feed
 
@@ -413,6 +442,9 @@ fn Intake.deliver(edit self, delivery: Delivery) {
   @counts.accepted += 1
   @places[delivery.scan] = place
   @put_scan(place.name, place.page, delivery.scan)
+  if @has_ledger {
+    @unrecorded.push(:accepted(place.name, place.page, delivery.scan))
+  }
 }
 
 // Returns none if there's no such register or page.
@@ -550,6 +582,7 @@ pub fn Intake.start_call(edit self, slot: Int) -> Call? {
     :publish(name) => {
       @slots[slot] = :publishing(name)
       @publish_calls[name] = 1
+      if @has_ledger { @unrecorded.push(:publishing(name)) }
       :publish(name)
     }
   }
@@ -608,6 +641,10 @@ pub fn Intake.finish_check(edit self, slot: Int, answer: CheckAnswer) -> AfterCa
 
   @slots[slot] = :free
   register.settle(id, final_state(answer))
+  if @has_ledger and answer is not :failed {
+    @unrecorded.push(:checked(name, id, answer is :pass, register.check(id).calls))
+  }
+
   queue_ready_checks(edit @ready, name, register, id.page)
   prove is_settled(name, @ready, @slots) == not register.is_busy()
   if not @events.is_feed_open() and is_settled(name, @ready, @slots) {
@@ -662,6 +699,10 @@ pub fn Intake.finish_publish(edit self, slot: Int, answer: PublishAnswer?) -> Af
 
   @slots[slot] = :free
   @statuses[name] = status
+
+  // Without one of these, the ledger has it as `unknown`.
+  if @has_ledger and status is :published { @unrecorded.push(:published(name)) }
+  if @has_ledger and status is :failed { @unrecorded.push(:unpublished(name)) }
   :done
 }
 

@@ -151,12 +151,12 @@ test "a stop that comes after all work is done is ignored" {
 
 // A later run, in which ash's first page has passed and bay's publish has no outcome.
 fn with_bay_closed() -> Intake {
-  Intake.resume(history.of(history.sample() + [:publishing("bay")]), Limits { tries: 1 })
+  Intake.resume(history.of(history.sample() + [:publishing("bay")]), [], Limits { tries: 1 })
 }
 
 test "a resumed run makes only the checks that have no result" {
   earlier = history.of(history.sample() + [:accepted("ash", 2, "b")])
-  var intake = Intake.resume(earlier, Limits {})
+  var intake = Intake.resume(earlier, [], Limits {})
   for call in [Call.look("b"), :join("a", "b")] {
     expect intake.start_call(0) == call
     expect intake.finish_check(0, :pass) == :done
@@ -222,34 +222,69 @@ fn Pair.answer_in(edit self, slot: Int, edit rng: random.Rng) {
   if after is :done { @calls[slot] = none }
 }
 
+fn Pair.take_step(edit self, edit rng: random.Rng) {
+  match rng.below(60) {
+    0 => {
+      @intake.stop()
+      @model.stop()
+    }
+    1..=4 => @feed_answers(:end)
+    5..=7 => @feed_answers(:failed)
+    8..=15 => @feed_answers(:batch(samples.batch(edit rng)))
+    16..=21 => @feed_answers(:batch(samples.whole_batch()))
+    else => @answer_in(rng.below(@calls.size), edit rng)
+  }
+
+  @fill_slots()
+  expect @intake.is_done() == @model.is_done()
+  if @model.is_done() {
+    expect report.text_of(@intake) == @model.report()
+    expect report.exit_code(@intake) == @model.exit_code()
+  }
+}
+
+fn any_limits(edit rng: random.Rng) -> Limits {
+  Limits { workers: 1 + rng.below(4), tries: 1 + rng.below(3) }
+}
+
 test "events in any order give the model's calls and report" (seed: u64) {
   var rng = random.new(seed)
   for _ in 0..20 {
-    limits = Limits { workers: 1 + rng.below(4), tries: 1 + rng.below(3) }
+    limits = any_limits(edit rng)
     var pair = Pair {
       intake: Intake.new(samples.declared(), limits),
       model: Model.new(samples.registers, limits.workers, limits.tries),
       calls: List.filled(limits.workers, none),
     }
 
-    while not pair.model.is_done() {
-      match rng.below(60) {
-        0 => {
-          pair.intake.stop()
-          pair.model.stop()
-        }
-        1..=4 => pair.feed_answers(:end)
-        5..=7 => pair.feed_answers(:failed)
-        8..=15 => pair.feed_answers(:batch(samples.batch(edit rng)))
-        16..=21 => pair.feed_answers(:batch(samples.whole_batch()))
-        else => pair.answer_in(rng.below(limits.workers), edit rng)
+    while not pair.model.is_done() { pair.take_step(edit rng) }
+  }
+}
+
+test "so do runs that go on from each other's entries, even if some are cut short" (seed: u64) {
+  var rng = random.new(seed)
+  for _ in 0..5 {
+    var ledger = List<Entry>(), latest = Model.new(samples.registers, 1, 1)
+    for _ in 0..6 {
+      limits = any_limits(edit rng)
+      var earlier = history.of(ledger)
+      added = earlier.declare(samples.declared())
+      var pair = Pair {
+        intake: Intake.resume(earlier, added, limits),
+        model: latest.next_run(limits.workers, limits.tries),
+        calls: List.filled(limits.workers, none),
       }
 
-      pair.fill_slots()
-      expect pair.intake.is_done() == pair.model.is_done()
-    }
+      while not pair.model.is_done() and rng.below(40) > 0 {
+        pair.take_step(edit rng)
+        entries = pair.intake.unrecorded_entries()
+        count = rng.below(entries.size + 1)
+        ledger.extend(entries[..count])
+        pair.intake.mark_recorded(count)
+      }
 
-    expect report.text_of(pair.intake) == pair.model.report()
-    expect report.exit_code(pair.intake) == pair.model.exit_code()
+      ledger.append(pair.intake.unrecorded_entries())
+      latest = pair.model
+    }
   }
 }

@@ -1,4 +1,4 @@
-// A slow, plain model of R2 to R12, written from SPEC.md. It shares only the input types with the
+// A slow, plain model of R2 to R15, written from SPEC.md. It shares only the input types with the
 // program, and works out everything by scanning its lists.
 import ./outside { CheckAnswer, Delivery, FeedAnswer, PublishAnswer }
 
@@ -13,6 +13,7 @@ pub type Model {
   checks: List<Check>,  // in R6's order
   slots: List<Work>,
   accepted: List<Delivery> = [],
+  accepted_earlier: Int = 0,
   repeated: Int = 0,
   refused: Int = 0,
   feed: Text = "open",
@@ -29,6 +30,25 @@ pub fn Model.new(registers: [(Text, Int)], workers: Int, tries: Int) -> Model {
   }
 
   Model { tries, books, checks, slots: List.filled(workers, Work.idle) }
+}
+
+fn Book.is_closed(self) -> Bool { @status == "published" or @status == "unknown" }
+
+// The next run on this one's ledger. If this one isn't done, it was killed with nothing lost.
+pub fn Model.next_run(self, workers: Int, tries: Int) -> Model {
+  books = @books.map(book => {
+    if book.is_closed() { return book }
+    if book.status == "" and book.publishes > 0 { return Book { ..book, status: "unknown" } }
+    Book { name: book.name, pages: book.pages }
+  })
+
+  checks = @checks.map(check => {
+    is_kept = check.state == "pass" or check.state == "reject"
+    if is_kept { check } else { Check { ..check, state: "waiting", calls: 0 } }
+  })
+
+  slots = List.filled(workers, Work.idle)
+  Model { tries, books, checks, slots, accepted: @accepted, accepted_earlier: @accepted.size }
 }
 
 pub fn Model.is_done(self) -> Bool { @feed != "open" and @books.all(book => book.status != "") }
@@ -61,7 +81,8 @@ pub fn Model.feed_answers(edit self, answer: FeedAnswer) {
 }
 
 fn Model.deliver(edit self, delivery: Delivery) {
-  fits = @books.any(book => book.name == delivery.name and 1 <= delivery.page <= book.pages)
+  open = @books.filter(book => not book.is_closed())
+  fits = open.any(book => book.name == delivery.name and 1 <= delivery.page <= book.pages)
   if @accepted.has(delivery) {
     @repeated += 1
   } else if not fits or @accepted.any(earlier => earlier.scan == delivery.scan) {
@@ -182,7 +203,8 @@ pub fn Model.report(self) -> Text {
     }
   }
 
-  text + "deliveries: accepted {@accepted.size}, repeated {@repeated}, refused {@refused}\n"
+  accepted = @accepted.size - @accepted_earlier
+  text + "deliveries: accepted {accepted}, repeated {@repeated}, refused {@refused}\n"
 }
 
 pub fn Model.exit_code(self) -> u8 {
