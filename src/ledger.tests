@@ -1,0 +1,99 @@
+import system { FakeDisk }
+
+with Fs, Disk, FileInfo, FileControl = FakeDisk.new()
+
+// One run on the ledger "book", which records each group of entries in turn.
+fn run_recording(groups: [List<Entry>]) {
+  var book = open("book").0
+  for entries in groups { book.record(entries) }
+}
+
+fn scans_in_book() -> List<Text> { open("book").1.places.keys() }
+
+test "a ledger is created empty, and gives back what each run recorded" {
+  expect scans_in_book().is_empty()
+  run_recording([history.sample(), [:publishing("bay")]])
+  run_recording([[:accepted("ash", 2, "b")]])
+  expect scans_in_book() == ["old", "a", "z", "b"]
+  expect open("book").1.closed.get("bay") == :unknown
+  expect Fs.files.keys() == ["book"]
+}
+
+test "only one run has a ledger at a time" {
+  first = open("book")
+  expect open("book") fails Problem.in_use
+  _ = take first
+  _ = open("book")
+}
+
+test "any other file is refused, and left as it was" {
+  text = each("", "intake", "register ash 1\nbatch 0 ok ash:1:a1\n")
+  io.save("book", text)
+  expect open("book") fails Problem.not_a_ledger
+  expect io.read_text("book") == text
+}
+
+test "every changed byte and every cut is noticed" {
+  run_recording([history.sample(), [:publishing("bay")], [:published("bay")]])
+  whole = io.read("book")
+  for at in 0..whole.size {
+    for mask in [u8(0x01), 0x80, 0xff] {
+      var changed = copy whole
+      changed[at] ^= mask
+      io.save("book", changed)
+      if at < magic.size {
+        expect open("book") fails Problem.not_a_ledger
+      } else {
+        expect open("book") fails Problem.damaged
+      }
+    }
+
+    io.save("book", whole[..at])
+    if at < header_size {
+      expect open("book") fails Problem.not_a_ledger
+    } else {
+      expect open("book") fails Problem.damaged
+    }
+  }
+}
+
+test "entries that make no sense are damage, even with the right checksum" {
+  run_recording([[:accepted("ash", 1, "a")]])
+  expect open("book") fails Problem.damaged
+}
+
+test "what's past the end is ignored, and then removed by the next record" {
+  run_recording([history.sample()])
+  torn = concat([io.read("book"), "torn".repeat(100)])
+  io.save("book", torn)
+  expect scans_in_book() == ["old", "a", "z"] and io.read("book") == torn
+  run_recording([[:accepted("ash", 2, "b")]])
+  expect scans_in_book() == ["old", "a", "z", "b"] and not io.read("book").contains("torn")
+}
+
+test "a run whose publishes all fail leaves no trace, but one that's under way does" {
+  cob: List<Entry> = [
+    :declared("cob", 1),
+    :accepted("cob", 1, "c"),
+    history.passed("cob", :look, 1),
+  ]
+  run_recording([history.sample(), cob])
+  before = io.read("book")
+  both: List<Entry> = [:publishing("bay"), :publishing("cob")]
+  run_recording([both, [:unpublished("bay")], [:unpublished("cob")]])
+  expect io.read("book") == before
+
+  run_recording([both, [:unpublished("bay")]])
+  expect open("book").1.closed.keys() == ["cob"]
+}
+
+test "a loss of power keeps all of a record or none, and all if it had returned" {
+  run_recording([history.sample()])
+  batch = List.filled_by(100, i => Entry.accepted("ash", 2, "scan{i}"))
+  Disk.power_loss_after = each(0..10)
+  var has_returned = true
+  run_recording([batch]) catch _ { has_returned = false }
+  Disk.restart(each(0..10))
+  count = scans_in_book().size
+  expect count == 103 or (count == 3 and not has_returned)
+}
