@@ -18,6 +18,9 @@ pub type Status = published | failed | unknown | held(Hold)
 // What a slot does once its call has ended.
 pub type AfterCall = retry | done
 
+// What a slot that was given a publish does next.
+pub type Clearance = call_now | wait_for_ledger | withdrawn
+
 // An `abandoned` slot's call is no longer wanted, but counts as under way until it has returned.
 type Slot = free | checking(name: Text, id: CheckId) | publishing(name: Text) | abandoned
 
@@ -43,8 +46,8 @@ pub type Intake {
   limits: Limits,
   slots: List<Slot>,
   ready: Queue = Queue.new(),
-  publish_calls: Map<Text, Int> = Map(),
-  closed: Map<Text, Status> = Map(),  // by earlier runs
+  publish_calls: Map<Text, Int> = Map(),  // 0 while it's in a slot, but hasn't begun
+  closed: Map<Text, Status> = Map(),      // by earlier runs
   // where each scan was accepted, even if it's since been replaced
   places: Map<Text, Place> = Map(),
   feed_failures: Int = 0,  // in a row
@@ -111,8 +114,8 @@ pub type Intake {
     every page, scan in register.scans { @places.get(scan) == Place { name, page } }
   }
 
-  // Until its publishing begins, a register is queued for it exactly when it's fit, and held
-  // exactly when R9 or R11 says so, for that reason.
+  // Until a slot takes it, an open register is queued for publishing exactly when it's fit, and
+  // held exactly when R9 or R11 says so, for that reason.
   claim every name: Text {
     if @registers.get(name) is some(register)
         and not @publish_calls.has(name)
@@ -124,7 +127,8 @@ pub type Intake {
     @registers.has(name) or not (@ready.has(:publish(name)) or @statuses.has(name))
   }
 
-  // Once its publishing has begun, it stays fit, and is never queued or held again.
+  // From then on it stays fit, and is never queued or held again, unless a stop withdraws it before
+  // its first call.
   claim every name, _ in @publish_calls {
     @events.feed_ended
       and not @events.feed_lost
@@ -137,6 +141,10 @@ pub type Intake {
   // A register whose publishing has begun is in a slot until it gets its status, and never after.
   claim every name: Text {
     @slots.has(:publishing(name)) == (@publish_calls.has(name) and not @statuses.has(name))
+  }
+
+  claim every name, calls in @publish_calls {
+    calls > 0 or (calls == 0 and not @statuses.has(name))
   }
 
   // A closed register keeps its status, scans and checks, and is never published again (R15).
@@ -154,9 +162,12 @@ pub type Intake {
 
   // No change forgets that publishing has begun, or alters how it ended.
   claim every method except [hand_over] {
-    every name, _ in old @publish_calls {
-      @publish_calls.has(name)
-        and (not (old @statuses).has(name) or @statuses.get(name) == (old @statuses).get(name))
+    every name, calls in old @publish_calls {
+      if calls > 0 {
+        @publish_calls.get(name) is some(now)
+          and now >= calls
+          and (not (old @statuses).has(name) or @statuses.get(name) == (old @statuses).get(name))
+      }
     }
   }
 
@@ -169,8 +180,9 @@ pub type Intake {
       and @events.feed_lost == old @events.feed_lost
   }
 
-  // A slot is only filled by starting a call, and only freed when that call has returned (P5).
-  claim every method except [hand_over, start_call, finish_check, finish_publish] {
+  // A slot is only filled by starting a call, and only freed when that call has returned (P5) or
+  // is withdrawn before it begins.
+  claim every method except [hand_over, start_call, finish_check, begin_publish, finish_publish] {
     every at, before in old @slots {
       @slots.get(at) == before or (before is :checking(_, _) and @slots.get(at) == :abandoned)
     }
@@ -302,6 +314,15 @@ pub fn Intake.is_done(self) -> Bool {
 pub fn Intake.hand_over(edit self) -> Intake { replace(edit self, Intake.new(Map(), @limits)) }
 
 // The ledger
+
+// A publish that the ledger already shows goes first. Otherwise a failure to record would stop it,
+// and leave it `unknown` though it was never called.
+pub fn Intake.should_record(self) -> Bool {
+  not @unrecorded.is_empty() and @slots.all(slot => {
+    name = @unbegun_publish(slot) else return true
+    @unrecorded.has(:publishing(name))
+  })
+}
 
 // These never end partway through a batch, which is applied in one call (R16).
 pub fn Intake.unrecorded_entries(self) -> List<Entry> { @unrecorded }
@@ -527,7 +548,8 @@ fn register_in(registers: Map<Text, Register>, name: Str) -> edit Register {
 
 // The slots
 
-// Gives a free slot the least ready item (R6), and counts its call as begun.
+// Gives a free slot the least ready item (R6). A check's call counts as begun, but a publish has to
+// be cleared by `begin_publish`.
 pub fn Intake.start_call(edit self, slot: Int) -> Call? {
   require 0 <= slot < @slots.size and @slots[slot] is :free
 
@@ -554,14 +576,14 @@ pub fn Intake.start_call(edit self, slot: Int) -> Call? {
     identical(@registers, old @registers)
   }
 
-  // A publish call begins only for a register that's fit now, and for which none has begun before.
+  // A publish is given only for a register that's fit now, and for which none has begun before.
   claim if result is some(:publish(name)) {
     @slots[slot] == :publishing(name)
       and @events == Events { feed_ended: true }
       and @registers.get(name) is some(register)
       and register.is_fit()
       and not (old @publish_calls).has(name)
-      and @publish_calls.get(name) == 1
+      and @publish_calls.get(name) == 0
   }
 
   // After a stop, nothing starts (R11).
@@ -581,7 +603,7 @@ pub fn Intake.start_call(edit self, slot: Int) -> Call? {
     }
     :publish(name) => {
       @slots[slot] = :publishing(name)
-      @publish_calls[name] = 1
+      @publish_calls[name] = 0
       if @has_ledger { @unrecorded.push(:publishing(name)) }
       :publish(name)
     }
@@ -680,6 +702,35 @@ fn record(verdict: Verdict, name: Str, edit ready: Queue, edit statuses: Map<Tex
   }
 }
 
+// Counts the slot's first publish call as begun, once the ledger shows that it may have (P7). If a
+// stop has come by then, it frees the slot instead (R11).
+pub fn Intake.begin_publish(edit self, slot: Int) -> Clearance {
+  claim (old @slots)[slot] is :publishing(name)
+    and (old @publish_calls).get(name) == 0
+    and (result is :withdrawn) == @events.stopped
+    and (result is :call_now) == (not @events.stopped and not @unrecorded.has(:publishing(name)))
+    and (result is not :call_now or @publish_calls.get(name) == 1)
+  claim @slots
+    == if result is :withdrawn { (old @slots).with_item_at(slot, :free) } else { old @slots }
+
+  name = @unbegun_publish(@slots[slot]) else panic("the slot was just given a publish")
+  if @events.stopped {
+    _ = @publish_calls.swap_remove(name)
+    @slots[slot] = :free
+    @statuses[name] = :held(:stopped)
+    if @has_ledger { @unrecorded.push(:unpublished(name)) }
+    return :withdrawn
+  }
+
+  if @unrecorded.has(:publishing(name)) { return :wait_for_ledger }
+  @publish_calls[name] = 1
+  :call_now
+}
+
+fn Intake.unbegun_publish(self, slot: Slot) -> Text? {
+  if slot is :publishing(name) and @publish_calls.get(name) == 0 { name } else { none }
+}
+
 // Takes the outcome of the slot's publish call, which is none if it didn't answer in time.
 pub fn Intake.finish_publish(edit self, slot: Int, answer: PublishAnswer?) -> AfterCall {
   // R10 and R11: only a failure is retried, with tries left and no stop. Any other end is final.
@@ -692,6 +743,7 @@ pub fn Intake.finish_publish(edit self, slot: Int, answer: PublishAnswer?) -> Af
 
   :publishing(name) = copy @slots[slot] else panic("a publish call is never abandoned")
   edit calls = @publish_calls.get(name) else panic("the call was counted when it began")
+  if calls == 0 { panic("only a call that has begun has an outcome") }
   status = publish_status(answer, calls, @limits.tries, @events.stopped) else {
     calls += 1
     return :retry

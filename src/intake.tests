@@ -86,6 +86,7 @@ fn publishing_bay() -> Intake {
 
   intake.finish_feed_call(:end)
   expect intake.start_call(1) == :publish("bay")
+  expect intake.begin_publish(1) == :call_now
   intake
 }
 
@@ -181,8 +182,39 @@ test "a closed register keeps its status, however the run ends" {
   expect intake.is_done() and intake.statuses.get("bay") == :unknown
 }
 
+// A later run in which slot 0 has just been given bay's publish.
+fn about_to_publish() -> Intake {
+  var intake = Intake.resume(history.of(history.sample()), [], Limits {})
+  intake.finish_feed_call(:end)
+  expect intake.start_call(0) == :publish("bay")
+  intake
+}
+
+test "a publish waits until the ledger shows it" {
+  var intake = about_to_publish()
+  expect intake.begin_publish(0) == :wait_for_ledger
+  expect intake.should_record() and intake.unrecorded_entries() == [:publishing("bay")]
+  intake.mark_recorded(1)
+  expect intake.begin_publish(0) == :call_now
+}
+
+test "a stop during that wait holds the register, and leaves it open" {
+  var intake = about_to_publish()
+  intake.stop()
+  intake.mark_recorded(each(0, 1))
+  expect intake.begin_publish(0) == :withdrawn
+  expect intake.is_done() and intake.statuses.get("bay") == :held(:stopped)
+  expect intake.unrecorded_entries().last() == :unpublished("bay")
+}
+
 // A run and its model, with the call that the run has under way in each slot.
-type Pair { intake: Intake, model: Model, calls: List<Call?> }
+type Pair { intake: Intake, model: Model, calls: List<Call?>, recorded: List<Entry> = [] }
+
+fn Pair.record(edit self) {
+  entries = @intake.unrecorded_entries()
+  @intake.mark_recorded(entries.size)
+  @recorded.append(entries)
+}
 
 // Frees the abandoned slots with a late answer, fills the free ones, and compares them all.
 fn Pair.fill_slots(edit self) {
@@ -192,7 +224,14 @@ fn Pair.fill_slots(edit self) {
       @calls[slot] = none
     }
 
-    if @calls[slot] is none { @calls[slot] = @intake.start_call(slot) }
+    if @calls[slot] is none {
+      @calls[slot] = @intake.start_call(slot)
+      if @calls[slot] is some(:publish(_)) {
+        @record()
+        expect @intake.begin_publish(slot) == :call_now
+      }
+    }
+
     expect @model.fill(slot) == @calls[slot].map(call => match call {
       :look(scan) => "look {scan}"
       :join(first, second) => "join {first} {second}"
@@ -275,15 +314,10 @@ test "so do runs that go on from each other's entries, even if some are cut shor
         calls: List.filled(limits.workers, none),
       }
 
-      while not pair.model.is_done() and rng.below(40) > 0 {
-        pair.take_step(edit rng)
-        entries = pair.intake.unrecorded_entries()
-        count = rng.below(entries.size + 1)
-        ledger.extend(entries[..count])
-        pair.intake.mark_recorded(count)
-      }
+      while not pair.model.is_done() and rng.below(40) > 0 { pair.take_step(edit rng) }
 
-      ledger.append(pair.intake.unrecorded_entries())
+      pair.record()
+      ledger.extend(pair.recorded)
       latest = pair.model
     }
   }

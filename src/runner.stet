@@ -18,6 +18,7 @@ shared port Desk = Intake {
   start_call,
   is_abandoned,
   finish_check,
+  begin_publish,
   finish_publish,
   stop,
   hand_over,
@@ -97,7 +98,9 @@ fn Runner.work_in(self, slot: Int) {
   claim before Runner.attempt(_, in_slot, call) {
     in_slot == slot
       and last Desk.start_call(slot) returned some(call)
-      and Runner.attempt.calls.count(earlier => earlier.result == :done) + 1
+      and Runner.attempt.calls.count(earlier => earlier.result == :done)
+          + Desk.begin_publish.calls.count(asked => asked.result == :withdrawn)
+          + 1
         == Desk.start_call.calls.count(start => start.result is some(some(_)))
   }
 
@@ -110,7 +113,10 @@ fn Runner.work_in(self, slot: Int) {
       continue
     }
 
-    while @attempt(slot, call) is :retry {}
+    if call is not :publish(_) or Desk.begin_publish(slot) is :call_now {
+      while @attempt(slot, call) is :retry {}
+    }
+
     @changed.wake_all()
   }
 }
