@@ -1,11 +1,14 @@
-// intake [--workers W] [--deadline MS] [--tries T] SCENARIO
+// intake [--workers W] [--deadline MS] [--tries T] [--ledger FILE] SCENARIO
 //
 // Takes in scans of burial registers, checks them, and publishes the registers that pass.
 import io
 import sockets { SignalQueue }
-import system { unquoted_line }
-import ./limits { Limits }
-import ./options
+import system { Setting, unquoted_line }
+import ./history { Conflict }
+import ./intake { Intake }
+import ./ledger { Ledger, Problem }
+import ./limits { Limits, Page }
+import ./options { Options }
 import ./outside { Outside }
 import ./player { Lines, Player }
 import ./report
@@ -14,6 +17,8 @@ import ./scenario { Scenario }
 
 const bad_usage: u8 = 2
 const bad_scenario: u8 = 3
+const bad_ledger: u8 = 3
+const recording_failed: u8 = 5
 const lost_output: u8 = 101
 
 // Every call to the outside is made by the runner, whose claims then cover them all.
@@ -21,7 +26,7 @@ claim never uses Outside except [runner.run]
 
 fn main() -> u8 {
   arguments = Env.args()
-  limits = options.parse(arguments.map(argument => "{argument}")) catch e {
+  Options { limits, ledger_at } = options.parse(arguments.map(argument => "{argument}")) catch e {
     return io.report(bad_usage, "usage: {unquoted_line(e.reason)}")
   }
 
@@ -30,20 +35,43 @@ fn main() -> u8 {
     return io.report(bad_scenario, "missing: {unquoted_line(path)}")
   }
 
+  ledger_path = ledger_at.map(at => arguments[at])
+
   // The signals stay caught while the report is printed, since a later stop is ignored.
-  sockets.receive_signals([:int, :term], signals => play(file, limits, signals))
+  sockets.receive_signals([:int, :term], signals => play(file, ledger_path, limits, signals))
 }
 
-fn play(file: [u8], limits: Limits, signals: SignalQueue) -> u8 {
+fn play(file: [u8], ledger_path: Setting?, limits: Limits, signals: SignalQueue) -> u8 {
   Scenario { registers, script } = scenario.parse(file) catch e {
     return io.report(bad_scenario, "malformed: line {e.line_number}")
   }
 
-  intake = with Lines = script, Outside = Player {} { runner.run(registers, limits, signals) }
+  (intake, book) = begin(registers, ledger_path, limits) catch e {
+    return match e {
+      Problem(problem) => report_ledger(bad_ledger, ledger_path, problem)
+      Conflict(conflict) => io.report(bad_scenario, "conflict: {unquoted_line(conflict.name)}")
+    }
+  }
 
-  io.with_stdout(add => report.write(intake, add)) catch e {
+  ending = with Lines = script, Outside = Player {} { runner.run(intake, book, limits, signals) }
+
+  io.with_stdout(add => report.write(ending.intake, add)) catch e {
     return io.report(lost_output, "the report is incomplete: {e}")
   }
 
-  report.exit_code(intake)
+  error = ending.recording_error else return report.exit_code(ending.intake)
+  report_ledger(recording_failed, ledger_path, :disk(error))
+}
+
+// The state that the run starts in, and its ledger if it has one.
+fn begin(declared: Map<Text, Page>, ledger_path: Setting?, limits: Limits) -> (Intake, Ledger?) {
+  path = ledger_path else return (Intake.new(declared, limits), none)
+  var (book, history) = ledger.open("{path}")
+  added = history.declare(declared)
+  (Intake.resume(history, added, limits), book)
+}
+
+fn report_ledger(code: u8, ledger_path: Setting?, problem: Problem) -> u8 {
+  path = ledger_path else panic("only a ledger has problems")
+  io.report(code, "ledger: {unquoted_line(path)}: {unquoted_line(problem.reason())}")
 }

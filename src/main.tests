@@ -217,3 +217,19 @@ test "a signal stops the run, and later ones are ignored" with scenarios {
     expect process.stdout() == report
   })
 }
+
+test "a run goes on from its ledger" with scenarios {
+  with_scenario("register ash 2\nbatch 0 ok ash:1:a\nlook a 0 fail\n", () => {
+    expect run_command("--ledger book s.txt").exit_code == 1
+    scenarios.write_file("s.txt", "batch 0 ok ash:2:b\nlook a 0 reject\n")
+    stdout = """
+      ash: published
+        page 1 a pass 2
+        page 2 b pass 1
+        join 1-2 pass 1
+      deliveries: accepted 1, repeated 0, refused 0
+
+      """
+    expect run_command("--ledger book s.txt") == CommandResult { stdout }
+  })
+}

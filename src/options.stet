@@ -4,15 +4,19 @@ import ./limits { DeadlineMs, Limits, Tries, Workers, parse_number }
 
 pub data UsageError { reason: Text }
 
-table Option | flag: Str    | range: Str {
-  workers    | "--workers"  | "1 to 16"
-  deadline   | "--deadline" | "1 to 3600000"
-  tries      | "--tries"    | "1 to 9"
+// `ledger_at` is FILE's place among the arguments, since only an argument itself can name a file.
+pub data Options { limits: Limits = Limits {}, ledger_at: Int? = none }
+
+table Option | flag: Str    | takes: Str {
+  workers    | "--workers"  | "a number from 1 to 16"
+  deadline   | "--deadline" | "a number from 1 to 3600000"
+  tries      | "--tries"    | "a number from 1 to 9"
+  ledger     | "--ledger"   | "a path"
 }
 
-// Returns the limits that the options set. If this succeeds, the last argument is SCENARIO.
-pub fn parse(arguments: [Text]) -> Limits {
-  var limits = Limits {}, seen = List<Option>(), rest = arguments
+// If this succeeds, the last argument is SCENARIO.
+pub fn parse(arguments: [Text]) -> Options {
+  var options = Options {}, seen = List<Option>(), rest = arguments
   while rest.first() is some(flag) and flag.starts_with("-") {
     option = Option.all.first_where(known => known.flag == flag)
       else fail UsageError { reason: "unknown option {flag}" }
@@ -20,8 +24,9 @@ pub fn parse(arguments: [Text]) -> Limits {
     seen.push(option)
 
     value = rest.get(1) else fail UsageError { reason: "{flag} needs a value" }
-    limits = with_option(limits, option, value)
-      else fail UsageError { reason: "{flag} takes a number from {option.range}" }
+    if option is :ledger { options.ledger_at = arguments.size - rest.size + 1 }
+    options.limits = with_option(options.limits, option, value)
+      else fail UsageError { reason: "{flag} takes {option.takes}" }
     rest = rest[2..]
   }
 
@@ -29,14 +34,15 @@ pub fn parse(arguments: [Text]) -> Limits {
     fail UsageError { reason: "expected one SCENARIO, after any options" }
   }
 
-  limits
+  options
 }
 
 fn with_option(limits: Limits, option: Option, value: Str) -> Limits? {
-  number = try parse_number(value)
+  number = parse_number(value)
   match option {
-    :workers => Limits { ..limits, workers: try Workers.of(number) }
-    :deadline => Limits { ..limits, deadline_ms: try DeadlineMs.of(number) }
-    :tries => Limits { ..limits, tries: try Tries.of(number) }
+    :workers => Limits { ..limits, workers: try Workers.of(try number) }
+    :deadline => Limits { ..limits, deadline_ms: try DeadlineMs.of(try number) }
+    :tries => Limits { ..limits, tries: try Tries.of(try number) }
+    :ledger => limits
   }
 }

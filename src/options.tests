@@ -1,4 +1,4 @@
-fn parse_line(line: Str) -> Limits { parse(line.words().map(word => copy word)) }
+fn parse_line(line: Str) -> Limits { parse(line.words().map(word => copy word)).limits }
 
 test "options come in any order, and have defaults" {
   expect parse_line("s") == Limits { workers: 4, deadline_ms: 5000, tries: 3 }
@@ -6,6 +6,12 @@ test "options come in any order, and have defaults" {
     == Limits { workers: 16, deadline_ms: 3_600_000, tries: 9 }
   expect parse_line("--deadline 1 --workers 1 --tries 1 s")
     == Limits { workers: 1, deadline_ms: 1, tries: 1 }
+}
+
+test "the argument after --ledger is its file" {
+  expect parse(["s"]).ledger_at is none
+  expect parse(["--tries", "2", "--ledger", "--tries", "s"])
+    == Options { limits: Limits { tries: 2 }, ledger_at: 3 }
 }
 
 test "anything else is a usage error" {
@@ -16,6 +22,10 @@ test "anything else is a usage error" {
     "--workers",
     "s --workers 2",
     "--tries 2 --tries 2 s",
+    "--ledger",
+    "--ledger s",
+    "--ledger a --ledger b s",
+    "s --ledger a",
     "--help",
     "-w 2 s",
     "--workers=2 s",

@@ -1,14 +1,17 @@
 // Makes a run's calls: one task reads the feed, one works in each slot, and two wait for a stop.
+// If there's a ledger, one more records the work.
 //
 // Tasks switch only at waits. No task waits between asking the Desk what to do and beginning that
 // call, so the Desk's state is never stale, and a cancel can't slip in before the call.
 //
 // If the program has been suspended or busy, a stop may be waiting its turn behind other tasks. So
 // before a task asks what to do, it calls `hear_stop`.
+import io
 import sockets { SignalQueue }
 import tasks { Notify }
 import ./intake { AfterCall, Call, Intake }
-import ./limits { Limits, Page }
+import ./ledger { Ledger }
+import ./limits { Limits }
 import ./outside { CheckAnswer, Outside, PublishAnswer }
 
 shared port Desk = Intake {
@@ -21,6 +24,9 @@ shared port Desk = Intake {
   begin_publish,
   finish_publish,
   stop,
+  should_record,
+  unrecorded_entries,
+  mark_recorded,
   hand_over,
 }
 
@@ -40,13 +46,21 @@ fn Heard.catch_up_to(edit self, time: MonotonicTime) { @time = max(@time else ti
 type Runner {
   deadline: Duration,
   signals: read SignalQueue,
-  changed: Notify,  // An item may be ready, or all work may be done.
+  changed: Notify,   // An item or an entry may be ready, or all work may be done.
+  recorded: Notify,  // A publish may have no more to wait for.
   cancel_feed: Notify,
   cancel_slot: List<Notify>,
 }
 
-// Runs until all work is done, and returns the final state. Any of the `signals` is a stop.
-pub fn run(registers: Map<Text, Page>, limits: Limits, signals: SignalQueue) -> Intake {
+pub data Ending { intake: Intake, recording_error: io.Error? }
+
+// Runs until all work is done and recorded. Any of the `signals` is a stop.
+pub fn run(
+  take intake: Intake,
+  take book: Ledger?,
+  limits: Limits,
+  signals: SignalQueue,
+) -> Ending {
   // Only a slot's task makes a check or publish call.
   claim never uses Outside.look except [Runner.work_in]
   claim never uses Outside.join except [Runner.work_in]
@@ -56,17 +70,49 @@ pub fn run(registers: Map<Text, Page>, limits: Limits, signals: SignalQueue) -> 
     deadline: Duration.from_ms(limits.deadline_ms),
     signals,
     changed: Notify.new(),
+    recorded: Notify.new(),
     cancel_feed: Notify.new(),
     cancel_slot: List.filled_by(limits.workers, _ => Notify.new()),
   }
 
-  with Desk = Intake.new(registers, limits), Hearing = Heard {} {
-    _ = tasks.race(
-      () => runner.work(),
+  with Desk = take intake, Hearing = Heard {} {
+    (recording_error, _, _) = tasks.race(
+      () => runner.work_and_record(edit book),
       () => runner.stop_after(wait_for_operator),
       () => runner.stop_after(() => signals.next() is not none),
     )
-    Desk.hand_over()
+    Ending { intake: Desk.hand_over(), recording_error }
+  }
+}
+
+fn Runner.work_and_record(self, edit book: Ledger?) -> io.Error? {
+  if edit book is some(open) { return tasks.all(() => @record(edit open), () => @work()).0 }
+  @work()
+  none
+}
+
+// Each turn records all the entries that came during the last. A failure is a stop (R17).
+fn Runner.record(self, edit book: Ledger) -> io.Error? {
+  loop {
+    while not Desk.should_record() {
+      if Desk.is_done() { return none }
+      wait_for(@changed)
+    }
+
+    entries = Desk.unrecorded_entries()
+    book.record(entries) catch error {
+      @stop()
+      return error
+    }
+
+    Desk.mark_recorded(entries.size)
+    @recorded.wake_all()
+  }
+}
+
+fn wait_for(news: Notify) {
+  if news.wait() is not :woke {
+    panic("only calls are cancelled, and never the tasks that work")
   }
 }
 
@@ -109,15 +155,28 @@ fn Runner.work_in(self, slot: Int) {
     if Desk.is_done() { return }
 
     call = Desk.start_call(slot) else {
-      if @changed.wait() is not :woke { panic("only calls are cancelled, and never a slot's task") }
+      wait_for(@changed)
       continue
     }
 
-    if call is not :publish(_) or Desk.begin_publish(slot) is :call_now {
+    if call is not :publish(_) or @clear_publish(slot) {
       while @attempt(slot, call) is :retry {}
     }
 
     @changed.wake_all()
+  }
+}
+
+// Waits until the slot's publish may be called. Returns false if a stop came first.
+fn Runner.clear_publish(self, slot: Int) -> Bool {
+  loop {
+    clearance = Desk.begin_publish(slot)
+    if clearance is not :wait_for_ledger { return clearance is :call_now }
+
+    @changed.wake_all()
+    wait_for(@recorded)
+    @hear_stop()
+    @changed.wake_all()  // Recording has been waiting for this publish to begin.
   }
 }
 
@@ -231,6 +290,7 @@ fn Runner.stop(self) {
   @cancel_feed.wake_all()
   @cancel_abandoned_calls()
   @changed.wake_all()
+  @recorded.wake_all()
 }
 
 fn wait_for_operator() -> Bool { Outside.wait_for_operator() is :stop }

@@ -96,7 +96,7 @@ fn run_spied(text: Str, workers: Workers, tries: Tries, upsets: Upsets = Upsets 
     intake = sockets.receive_signals(
       [:term],
       signals => tasks.cancel_when(
-        () => run(parsed.registers, limits, signals),
+        () => run(Intake.new(parsed.registers, limits), none, limits, signals).intake,
         () => stall_after(upsets.stall),
       ),
     )
