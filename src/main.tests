@@ -1,6 +1,9 @@
 // These tests run the real main on a simulated machine.
 import tasks
-import server/scenarios { CommandResult, run_command, start_command }
+import server/scenarios {
+  CommandResult, HostProcess, read_file_bytes, run_command, set_disk_fault, start_command,
+  write_file,
+}
 
 // Runs a test's commands on a machine whose file s.txt holds the scenario.
 fn with_scenario(scenario: Str, scene: fn()) {
@@ -221,7 +224,7 @@ test "a signal stops the run, and later ones are ignored" with scenarios {
 test "a run goes on from its ledger" with scenarios {
   with_scenario("register ash 2\nbatch 0 ok ash:1:a\nlook a 0 fail\n", () => {
     expect run_command("--ledger book s.txt").exit_code == 1
-    scenarios.write_file("s.txt", "batch 0 ok ash:2:b\nlook a 0 reject\n")
+    write_file("s.txt", "batch 0 ok ash:2:b\nlook a 0 reject\n")
     stdout = """
       ash: published
         page 1 a pass 2
@@ -231,5 +234,279 @@ test "a run goes on from its ledger" with scenarios {
 
       """
     expect run_command("--ledger book s.txt") == CommandResult { stdout }
+  })
+}
+
+// These run the scenario on the ledger "book".
+fn run_next(options: Str, scenario: Str) -> CommandResult {
+  write_file("s.txt", scenario)
+  run_command("--ledger book {options} s.txt")
+}
+
+fn start_next(options: Str, scenario: Str) -> HostProcess {
+  write_file("started.txt", scenario)
+  start_command("--ledger book {options} started.txt")
+}
+
+fn expect_next_report(options: Str, scenario: Str, exit_code: Int, report: Str) {
+  expect run_next(options, scenario) == CommandResult { exit_code, stdout: "{report}\n" }
+}
+
+fn expect_refusal(scenario: Str, message: Str) {
+  before = read_file_bytes("book")
+  expect run_next("", scenario) == CommandResult { exit_code: 3, stderr: "{message}\n" }
+  expect read_file_bytes("book") == before
+}
+
+test "a week of rescans redoes only what's new" with scenarios {
+  with_scenario("", () => {
+    var scenario = """
+      register ash 3
+      register elm 1
+      register fir 1
+      register yew 1
+      batch 0 ok ash:1:a1 ash:3:old ash:3:a3 elm:1:e1 fir:1:f1 yew:1:y1
+      look a1 0 fail
+      look e1 0 reject
+      look f1 0 fail
+      look f1 0 fail
+      publish yew 0 fail
+      publish yew 0 fail
+      """
+    var report = """
+      ash: held missing 2
+        page 1 a1 pass 2
+        page 2 missing
+        page 3 a3 pass 1
+        join 1-2 waiting 0
+        join 2-3 waiting 0
+      elm: held rejected
+        page 1 e1 reject 1
+      fir: held error
+        page 1 f1 error 2
+      yew: failed
+        page 1 y1 pass 1
+      deliveries: accepted 6, repeated 0, refused 0
+      """
+    expect_next_report("--tries 2", scenario, 1, report)
+
+    scenario = """
+      register ash 3
+      batch 0 ok ash:2:a2 ash:3:old elm:1:a1
+      look a1 0 reject
+      look a3 0 reject
+      look e1 0 pass
+      publish yew 0 fail
+      """
+    report = """
+      ash: published
+        page 1 a1 pass 2
+        page 2 a2 pass 1
+        page 3 a3 pass 1
+        join 1-2 pass 1
+        join 2-3 pass 1
+      elm: held rejected
+        page 1 e1 reject 1
+      fir: published
+        page 1 f1 pass 1
+      yew: published
+        page 1 y1 pass 1
+      deliveries: accepted 1, repeated 1, refused 1
+      """
+    expect_next_report("--tries 2", scenario, 1, report)
+
+    scenario = """
+      register yew 2
+      register new 1
+      register elm 4
+      batch 0 ok elm:1:e2
+      """
+    expect_refusal(scenario, "conflict: elm")
+
+    scenario = """
+      batch 0 ok ash:2:e2 elm:1:e2 ash:1:a1
+      publish ash 0 fail
+      """
+    report = """
+      ash: published
+        page 1 a1 pass 2
+        page 2 a2 pass 1
+        page 3 a3 pass 1
+        join 1-2 pass 1
+        join 2-3 pass 1
+      elm: published
+        page 1 e2 pass 1
+      fir: published
+        page 1 f1 pass 1
+      yew: published
+        page 1 y1 pass 1
+      deliveries: accepted 1, repeated 1, refused 1
+      """
+    expect_next_report("--tries 1", scenario, 0, report)
+  })
+}
+
+test "closed registers outlast a stop and a lost feed" with scenarios {
+  with_scenario("", () => {
+    var scenario = """
+      register box 1
+      register cob 1
+      register oak 2
+      batch 0 ok box:1:b1 cob:1:c1 oak:1:o1
+      publish box 0 silence
+      """
+    var report = """
+      box: unknown
+        page 1 b1 pass 1
+      cob: published
+        page 1 c1 pass 1
+      oak: held missing 2
+        page 1 o1 pass 1
+        page 2 missing
+        join 1-2 waiting 0
+      deliveries: accepted 3, repeated 0, refused 0
+      """
+    expect_next_report("--deadline 500", scenario, 1, report)
+
+    scenario = """
+      register pin 1
+      batch 0 ok oak:2:o2 box:1:b2
+      batch 0 silence
+      look o2 0 silence
+      stop 1000
+      """
+    report = """
+      box: unknown
+        page 1 b1 pass 1
+      cob: published
+        page 1 c1 pass 1
+      oak: held stopped
+        page 1 o1 pass 1
+        page 2 o2 cancelled 1
+        join 1-2 waiting 0
+      pin: held stopped
+        page 1 missing
+      deliveries: accepted 1, repeated 0, refused 1
+      """
+    expect_next_report("", scenario, 4, report)
+
+    scenario = """
+      batch 0 ok pin:1:p1
+      batch 0 fail
+      publish box 0 ok
+      """
+    report = """
+      box: unknown
+        page 1 b1 pass 1
+      cob: published
+        page 1 c1 pass 1
+      oak: held feed-lost
+        page 1 o1 pass 1
+        page 2 o2 pass 1
+        join 1-2 pass 1
+      pin: held feed-lost
+        page 1 p1 pass 1
+      deliveries: accepted 1, repeated 0, refused 0
+      """
+    expect_next_report("--tries 1", scenario, 1, report)
+  })
+}
+
+const one_page = "register ash 1\nbatch 0 ok ash:1:a1\n"
+
+test "a file that can't be a ledger is refused" with scenarios {
+  (path, reason) = each(
+    ("s.txt", "not a ledger"),
+    ("empty", "not a ledger"),
+    ("/here", "it's a folder"),
+    ("no/book", "no such file or folder"),
+  )
+  with_scenario(one_page, () => {
+    write_file("empty", "")
+    expect run_command("--ledger {path} s.txt")
+      == CommandResult { exit_code: 3, stderr: "ledger: {path}: {reason}\n" }
+    expect scenarios.read_file("s.txt") == one_page and scenarios.read_file("empty") == ""
+  })
+}
+
+test "a malformed scenario comes before a ledger in use, and that before a conflict"
+    with scenarios {
+  with_scenario("", () => {
+    expect_refusal("register ash", "malformed: line 1")
+    first = start_next("", "{one_page}batch 3000 ok")
+    _ = tasks.sleep(1s)
+    expect_refusal("register ash", "malformed: line 1")
+    expect_refusal("register ash 2", "ledger: book: in use by another run")
+    expect first.wait_for_exit(3s) == 0
+    expect_refusal("register ash 2", "conflict: ash")
+  })
+}
+
+test "a failure to record is a stop, which hears out a publish but begins none" with scenarios {
+  scenario = """
+    register ash 1
+    register bay 1
+    register cob 1
+    batch 0 ok ash:1:a bay:1:b cob:1:c
+    publish ash 3000 ok
+    look b 2000 pass
+    look c 0 silence
+    """
+  report = """
+    ash: published
+      page 1 a pass 1
+    bay: held stopped
+      page 1 b pass 1
+    cob: held stopped
+      page 1 c cancelled 1
+    deliveries: accepted 3, repeated 0, refused 0
+
+    """
+  next_report = """
+    ash: unknown
+      page 1 a pass 1
+    bay: published
+      page 1 b pass 1
+    cob: published
+      page 1 c pass 1
+    deliveries: accepted 0, repeated 0, refused 0
+    """
+  with_scenario("", () => {
+    process = start_next("", scenario)
+    _ = tasks.sleep(1s)
+    set_disk_fault(each(:full, :error))
+    expect process.wait_for_exit(2200ms) == 5 and process.stdout() == report
+    expect process.stderr().starts_with("ledger: book: ") and process.stderr().lines().size == 1
+    set_disk_fault(:ok)
+    expect_next_report("", "", 1, next_report)
+  })
+}
+
+test "a run that ends abruptly keeps what it did a second before" with scenarios {
+  scenario = """
+    register ash 1
+    register bay 2
+    batch 0 ok ash:1:a bay:1:b bay:2:c
+    publish ash 0 silence
+    look b 0 fail
+    look b 500 reject
+    look c 0 fail
+    look c 0 silence
+    """
+  report = """
+    ash: unknown
+      page 1 a pass 1
+    bay: held rejected
+      page 1 b reject 2
+      page 2 c pass 1
+      join 1-2 waiting 0
+    deliveries: accepted 0, repeated 0, refused 1
+    """
+  with_scenario("", () => {
+    process = start_next("", scenario)
+    _ = tasks.sleep(1500ms)
+    if each(true, false) { process.signal(:kill) } else { scenarios.power_loss() }
+    _ = process.wait_for_exit(1s)
+    expect_next_report("", "batch 0 ok ash:1:new", 1, report)
   })
 }
