@@ -510,3 +510,56 @@ test "a run that ends abruptly keeps what it did a second before" with scenarios
     expect_next_report("", "batch 0 ok ash:1:new", 1, report)
   })
 }
+
+test "a stop at any moment on a slow disk leaves open what it didn't publish" with scenarios {
+  with_scenario("", () => {
+    set_disk_fault(:slow(100ms))
+    stop = each(50, 150, 250, 350)
+    stopped = run_next("", "{one_page}stop {stop}")
+    expect stopped.exit_code == 4 and stopped.stdout.starts_with("ash: held stopped\n")
+    next = run_next("--tries 1", "{one_page}publish ash 0 fail")
+    expect next.stdout.starts_with("ash: failed\n")
+  })
+}
+
+const three_registers = """
+  register ash 1
+  register bay 1
+  register cob 1
+
+  """
+
+fn three_scans(number: Int) -> Text {
+  "{three_registers}batch 0 ok ash:1:a{number} bay:1:b{number} cob:1:c{number}\n"
+}
+
+test "whatever fails, the next run opens the ledger, and finds the batch whole or not at all"
+    with scenarios {
+  with_scenario(three_scans(1), () => {
+    first = simulate(() => run_command("--ledger book --workers 1 s.txt"))
+    failures = "publish ash 0 fail\npublish bay 0 fail\npublish cob 0 fail\n"
+    next = run_next("--tries 1", three_registers + failures)
+    expect next.stderr == "" and next.stdout.lines().size == 7
+    expect next.stdout.count("page 1 missing") is 0 | 3
+    expect next.stdout.count("unknown") <= 1
+    expect first.exit_code != 0 or next.exit_code == 0
+    for name in ["ash", "bay", "cob"] {
+      is_closed =
+        next.stdout.contains("{name}: published") or next.stdout.contains("{name}: unknown")
+      expect is_closed or not first.stdout.contains("{name}: published")
+    }
+  })
+}
+
+test "of several runs that start at once on a new ledger, only one publishes" with scenarios {
+  with_scenario("", () => {
+    for number in 0..3 { write_file("{number}.txt", three_scans(number)) }
+    results = simulate(
+      only: [],
+      () => tasks.map_index(3, number => run_command("--ledger book {number}.txt")),
+    )
+    expect results.count(it => it.stdout.ends_with("accepted 3, repeated 0, refused 0\n")) == 1
+    in_use = CommandResult { exit_code: 3, stderr: "ledger: book: in use by another run\n" }
+    expect results.count(it => it == in_use or it.stdout.ends_with("refused 3\n")) == 2
+  })
+}

@@ -1,9 +1,14 @@
 // Whole runs in simulated time, with a spy between the runner and the scenario's player.
+import random
 import sim
 import sockets { FakeSignals }
+import system { FakeDisk }
+import ./checks { CheckId }
+import ./history { History }
 import ./limits { Tries, Workers }
 import ./model { Model }
 import ./player { Lines, Player }
+import ./register { Register }
 import ./report
 import ./samples
 import ./scenario { Reply, Script }
@@ -82,10 +87,24 @@ data Upsets { signal: Duration? = none, stall: Duration = forever }
 
 const stall_length = 1500ms
 
-fn run_spied(text: Str, workers: Workers, tries: Tries, upsets: Upsets = Upsets {}) -> Outcome {
+fn run_spied(
+  text: Str,
+  workers: Workers,
+  tries: Tries,
+  upsets: Upsets = Upsets {},
+  take earlier: (Ledger, History)? = none,
+) -> Outcome {
   sim.set_max_delay(0ms)
   parsed = scenario.parse(text)
   limits = Limits { workers, deadline_ms, tries }
+  var intake = Intake.new(parsed.registers, limits), book: Ledger? = none
+  if take earlier is some(opened) {
+    var (file, history) = take opened
+    added = history.declare(parsed.registers)
+    intake = Intake.resume(history, added, limits)
+    book = file
+  }
+
   start = Clock.monotonic()
   with Lines = copy parsed.script,
       Tracing = Trace { start },
@@ -93,14 +112,14 @@ fn run_spied(text: Str, workers: Workers, tries: Tries, upsets: Upsets = Upsets 
       Outside = Player {},
       Outside = Spy {} {
     if upsets.signal is some(delay) { Signals.after(delay, :term) }
-    intake = sockets.receive_signals(
+    ending = sockets.receive_signals(
       [:term],
       signals => tasks.cancel_when(
-        () => run(Intake.new(parsed.registers, limits), none, limits, signals).intake,
+        () => run(intake, book.take(), limits, signals),
         () => stall_after(upsets.stall),
       ),
     )
-    Outcome { intake, trace: Tracing.snapshot(), took: Clock.monotonic() - start }
+    Outcome { intake: ending.intake, trace: Tracing.snapshot(), took: Clock.monotonic() - start }
   }
 }
 
@@ -245,4 +264,76 @@ test "the order in which tasks run doesn't change the report" {
   outcome = simulate(only: [], () => run_spied(text, 3, 2))
   expect_p5(outcome.trace, 3)
   expect report.text_of(outcome.intake) == untimed_report(scenario.parse(text).script, 2)
+}
+
+// The calls whose result the history has.
+fn settled_calls(history: History) -> List<Call> {
+  var calls = List<Call>()
+  for _, register in history.registers {
+    for page, scan in register.scans {
+      if register.check(CheckId { kind: :look, page }).calls > 0 { calls.push(:look(scan)) }
+      next = register.scans.get(page + 1) else continue
+      if register.check(CheckId { kind: :join, page }).calls > 0 { calls.push(:join(scan, next)) }
+    }
+  }
+
+  calls
+}
+
+// What the outside has seen over all the runs on one ledger.
+data Witness { answered: List<Call> = [], maybe_published: Map<Text, Register> = Map() }
+
+fn Witness.watch(edit self, outcome: Outcome) {
+  for span in outcome.trace.spans {
+    if span.was_answered { @answered.push(span.call) }
+    :publish(name) = span.call else continue
+    expect not @maybe_published.has(name)
+    register = outcome.intake.registers.get(name) else panic("it's declared")
+    scans = List.filled_by(register.pages, i => register.scans.get(i + 1) else "missing")
+    for at, scan in scans {
+      expect @answered.has(:look(scan)) and (at == 0 or @answered.has(:join(scans[at - 1], scan)))
+    }
+  }
+
+  for name, register in outcome.intake.registers {
+    if outcome.intake.statuses.get(name) is some(:published | :unknown) {
+      @maybe_published[name] = register
+    }
+  }
+}
+
+test "P7 to P9: they hold over many runs, wherever the disk or the power fails" (seed: u64)
+    with Fs, Disk, FileInfo, FileControl = FakeDisk.new() {
+  var rng = random.new(seed), witness = Witness {}, most_closed = 0
+  for _ in 0..8 {
+    earlier = ledger.open("book")
+    settled = settled_calls(earlier.1)
+    expect earlier.1.closed.size <= most_closed
+    for name, register in witness.maybe_published {
+      expect earlier.1.closed.has(name) and earlier.1.registers.get(name) == register
+    }
+
+    changes = rng.below(40)
+    loses_power = rng.below(2) == 0
+    if loses_power { Disk.power_loss_after = changes } else { Fs.failing_changes = [changes] }
+    story = u64(rng.below(1_000_000))
+    text = samples.scenario_text(story, story, rng.below(2) * deadline_ms)
+    workers = 1 + rng.below(2)
+    outcome = run_spied("{text}stop {rng.below(9000)}", workers, 1 + rng.below(2), earlier: earlier)
+    expect outcome.trace.spans.all(span => not settled.has(span.call))
+    expect_p5(outcome.trace, workers)
+    witness.watch(outcome)
+    most_closed = witness.maybe_published.size + workers
+
+    if loses_power or rng.below(2) == 0 { Disk.restart(rng.below(10)) }
+    Disk.power_loss_after = -1
+    Fs.failing_changes = []
+  }
+}
+
+test "a new ledger doesn't change the report" (story: u64, workers: Workers, tries: Tries)
+    with Fs, Disk, FileInfo, FileControl = FakeDisk.new() {
+  text = samples.scenario_text(story, story, deadline_ms - 200)
+  outcome = run_spied(text, workers, tries, earlier: ledger.open("book"))
+  expect report.text_of(outcome.intake) == untimed_report(scenario.parse(text).script, tries)
 }
