@@ -1,6 +1,6 @@
 // What earlier runs have left for this one (R14, R15), and the entries that a ledger tells it by.
 import bytes { Bytes }
-import ./checks { CheckId }
+import ./checks { CheckId, includes }
 import ./intake { Call, Place, Status, answer_behind, call_about }
 import ./judging { Events }
 import ./limits { Page }
@@ -51,6 +51,31 @@ pub fn History.new() -> History { History {} }
 
 // Takes the next entry. Returns false if no run could have recorded it here.
 pub fn History.apply(edit self, entry: Entry) -> Bool {
+  // P7: a closed register never changes, and is reopened only by the news that it wasn't published.
+  claim every name, status in old @closed {
+    identical(@registers.get(name), (old @registers).get(name))
+      and (@closed.has(name) or (status is :unknown and entry == :unpublished(name)))
+  }
+
+  claim if result and entry is :publishing(name) { @closed.get(name) == :unknown }
+
+  // P9: a result is restored, and stays until one of its pages gets a new scan.
+  claim if result and entry is :checked(name, id, has_passed, calls) {
+    @registers.get(name) is some(register)
+      and register.check(id).calls == calls
+      and register.check(id).state == if has_passed { :pass } else { :reject }
+  }
+
+  claim every name, before in old @registers {
+    @registers.get(name) is some(register) and every id: CheckId {
+      register.check(id) == before.check(id)
+        or before.check(id).state is :waiting
+        or (entry is :accepted(owner, page, _)
+          and owner == name
+          and includes(id.kind, id.page, page))
+    }
+  }
+
   match entry {
     :declared(name, pages) => {
       if @registers.has(name) { return false }

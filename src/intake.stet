@@ -194,6 +194,17 @@ pub type Intake {
       and every at, entry in old @unrecorded { @unrecorded.get(at) == entry }
   }
 
+  claim every method except [
+    hand_over,
+    mark_recorded,
+    finish_feed_call,
+    deliver,
+    start_call,
+    finish_check,
+    begin_publish,
+    finish_publish,
+  ] { @unrecorded == old @unrecorded }
+
 // Whether the queue and the statuses show this verdict on the named register.
 spec fn is_recorded(
   verdict: Verdict,
@@ -212,6 +223,15 @@ spec fn is_recorded(
 spec fn Intake.has_same_registers_but(self, name: Str, before: Intake) -> Bool {
   every other: Text {
     other == name or identical(@registers.get(other), before.registers.get(other))
+  }
+}
+
+// Whether just this entry was added for the ledger, if there is one.
+spec fn Intake.has_added(self, entry: Entry, before: Intake) -> Bool {
+  if @has_ledger {
+    @unrecorded == before.unrecorded + [entry]
+  } else {
+    @unrecorded == before.unrecorded
   }
 }
 
@@ -283,10 +303,42 @@ fn ready_checks(registers: Map<Text, Register>) -> Queue {
 
   var ready = Queue.new()
   for name, register in registers {
-    for page, _ in register.scans { queue_ready_checks(edit ready, name, register, page) }
+    invariant every item: Item {
+      ready.has(item)
+        == (item is :check(owner, id)
+          and not _rest.has(owner)
+          and registers.get(owner) is some(found)
+          and found.may_begin(id))
+    }
+
+    queue_register(edit ready, name, register)
   }
 
   ready
+}
+
+fn queue_register(edit ready: Queue, name: Str, register: Register) {
+  claim every item: Item {
+    ready.has(item)
+      == ((old ready).has(item)
+        or (item is :check(owner, id) and owner == name and register.may_begin(id)))
+  }
+
+  for page, _ in register.scans {
+    invariant every item: Item {
+      ready.has(item)
+        == ((old ready).has(item)
+          or (item is :check(owner, id)
+            and owner == name
+            and register.may_begin(id)
+            and not _rest.has(id.page)))
+    }
+
+    look = CheckId { kind: :look, page }
+    join = CheckId { kind: :join, page }
+    if register.is_ready(look) { ready.add(:check(name, look)) }
+    if page < register.pages and register.is_ready(join) { ready.add(:check(name, join)) }
+  }
 }
 
 // Whether all work is done (R12).
@@ -426,6 +478,7 @@ fn Intake.deliver(edit self, delivery: Delivery) {
   claim is_accepted or identical(self, Intake { ..old self, counts: @counts })
 
   // An accepted one becomes its page's current scan, and is remembered there for good.
+  claim if is_accepted { @has_added(:accepted(name, page, scan), old self) }
   claim if is_accepted {
     @registers.get(name) is some(register)
       and register.scans.get(page) == scan
@@ -479,6 +532,7 @@ fn Intake.place_for(self, delivery: Delivery) -> Place? {
 fn Intake.put_scan(edit self, name: Str, page: Page, scan: Str) {
   proved require @is_reading_feed()
   proved require @places.get(scan) == Place { name, page }
+  proved require not @closed.has(name)
 
   // It abandons the calls about that page, and no others.
   claim every at, before in old @slots {
@@ -586,6 +640,12 @@ pub fn Intake.start_call(edit self, slot: Int) -> Call? {
       and @publish_calls.get(name) == 0
   }
 
+  claim if result is some(:publish(name)) {
+    @has_added(:publishing(name), old self)
+  } else {
+    @unrecorded == old @unrecorded
+  }
+
   // After a stop, nothing starts (R11).
   claim if old @events.stopped { result is none }
 
@@ -638,6 +698,14 @@ pub fn Intake.finish_check(edit self, slot: Int, answer: CheckAnswer) -> AfterCa
       and (result is :retry or answer_behind(register.check(id).state) == answer)
       and register.differs_only_in(id, before)
       and @has_same_registers_but(name, old self)
+  }
+
+  // The ledger is told of each `pass` and `reject`, with its calls, and of no other outcome (R14).
+  claim if (old @slots)[slot] is :checking(name, id) and answer is not :failed {
+    @registers.get(name) is some(register)
+      and @has_added(:checked(name, id, answer is :pass, register.check(id).calls), old self)
+  } else {
+    @unrecorded == old @unrecorded
   }
 
   // A late answer changes nothing, not even a count of calls.
@@ -713,6 +781,12 @@ pub fn Intake.begin_publish(edit self, slot: Int) -> Clearance {
   claim @slots
     == if result is :withdrawn { (old @slots).with_item_at(slot, :free) } else { old @slots }
 
+  claim if result is :withdrawn {
+    (old @slots)[slot] is :publishing(name) and @has_added(:unpublished(name), old self)
+  } else {
+    @unrecorded == old @unrecorded
+  }
+
   name = @unbegun_publish(@slots[slot]) else panic("the slot was just given a publish")
   if @events.stopped {
     _ = @publish_calls.swap_remove(name)
@@ -740,6 +814,16 @@ pub fn Intake.finish_publish(edit self, slot: Int, answer: PublishAnswer?) -> Af
     and @publish_calls.get(name) == (if result is :retry { calls + 1 } else { calls })
     and @statuses.get(name) == publish_status(answer, calls, @limits.tries, @events.stopped)
   claim @slots == if result is :retry { old @slots } else { (old @slots).with_item_at(slot, :free) }
+
+  // P7: the ledger is never told to reopen a register whose call may have succeeded.
+  claim (old @slots)[slot] is :publishing(name)
+    and if answer == :published {
+      @has_added(:published(name), old self)
+    } else if answer == :failed and result is :done {
+      @has_added(:unpublished(name), old self)
+    } else {
+      @unrecorded == old @unrecorded
+    }
 
   :publishing(name) = copy @slots[slot] else panic("a publish call is never abandoned")
   edit calls = @publish_calls.get(name) else panic("the call was counted when it began")

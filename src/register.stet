@@ -95,7 +95,9 @@ pub fn Register.put_scan(edit self, page: Page, take scan: Text) {
 pub spec fn Register.may_begin(self, id: CheckId) -> Bool {
   opaque
 
-  claim if result { is_within(id, @pages) and @check(id).state is :waiting }
+  claim if result {
+    is_within(id, @pages) and @scans.has(id.page) and @check(id).state is :waiting
+  }
 
   @check(id).state is :waiting and has_inputs(id, @pages, @scans, @checks)
 }

@@ -93,6 +93,17 @@ fn Runner.work_and_record(self, edit book: Ledger?) -> io.Error? {
 
 // Each turn records all the entries that came during the last. A failure is a stop (R17).
 fn Runner.record(self, edit book: Ledger) -> io.Error? {
+  // Entries count as recorded only once the ledger has taken them.
+  claim before Ledger.record(_, entries) {
+    last Desk.unrecorded_entries returned given and given == entries
+  }
+
+  claim before Desk.mark_recorded(count) {
+    last Ledger.record(_, entries) returned _
+      and entries.size == count
+      and Desk.mark_recorded.calls.size + 1 == Ledger.record.calls.size
+  }
+
   loop {
     while not Desk.should_record() {
       if Desk.is_done() { return none }
@@ -148,6 +159,14 @@ fn Runner.work_in(self, slot: Int) {
           + Desk.begin_publish.calls.count(asked => asked.result == :withdrawn)
           + 1
         == Desk.start_call.calls.count(start => start.result is some(some(_)))
+  }
+
+  // Each publish is cleared before its first call (P7).
+  claim before Runner.attempt(_, _, call) {
+    call is not :publish(_)
+      or (last Desk.begin_publish(slot) returned :call_now
+        and Desk.begin_publish.calls.count(asked => asked.result is some(:call_now | :withdrawn))
+          == Desk.start_call.calls.count(start => start.result is some(some(:publish(_)))))
   }
 
   loop {
