@@ -12,7 +12,6 @@ proof fn Intake.is_judged_when_idle(self) {
 
   if is_idle {
     prove every name, register in @registers { @statuses.has(name) } by {
-      prove not @slots.has(:publishing(name))
       if not @events.stopped { register.settles_to_a_verdict(@events) }
     }
   }
