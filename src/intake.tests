@@ -198,6 +198,17 @@ test "a publish waits until the ledger shows it" {
   expect intake.begin_publish(0) == :call_now
 }
 
+test "later entries wait for a recorded publish to begin" {
+  var intake =
+    Intake.resume(history.of(history.sample() + [:accepted("ash", 3, "c")]), [], Limits {})
+  intake.finish_feed_call(:end)
+  expect intake.start_call(0) == :look("c") and intake.start_call(1) == :publish("bay")
+  _ = intake.finish_check(0, :pass)
+  intake.mark_recorded(1)
+  expect not intake.should_record()
+  expect intake.begin_publish(1) == :call_now and intake.should_record()
+}
+
 test "a stop during that wait holds the register, and leaves it open" {
   var intake = about_to_publish()
   intake.stop()
