@@ -21,7 +21,8 @@
 - If the program is suspended or busy when a stop comes, nothing starts afterward, even if answers from before the stop were waiting. A signal goes ahead of all of those, so their checks are `cancelled`. The operator's stop only goes ahead of failures and missed deadlines.
 - A stop or a signal that comes after all work is done changes nothing, and the report is printed whole.
 - A publish waits in its slot until the ledger shows that it may begin, and its deadline counts from the call. A stop during that wait leaves the register `held stopped` and open. A kill during it may leave it `unknown`.
-- Once recording has failed, that run records nothing more. So a publish that it hears out is in its report, but `unknown` in the next run.
+- Once recording has failed, that run records nothing more. So a publish that it hears out is in its report, but `unknown` in the next run. One that was waiting for the ledger is `held stopped`, and is `unknown` next time if its entry got there.
+- FILE may be a link to a ledger, but isn't created through one. If the disk fails just after FILE was created, it stays, as a ledger with no registers.
 - A run doesn't wait for a ledger that's in use. It lets go of its own before it prints the report.
 - A call whose MS is 0 always meets its deadline.
 - Control characters in an error's path or reason are escaped, so that it stays one line.
