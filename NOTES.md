@@ -1,9 +1,7 @@
 # Notes
 
 ## Open questions
-- Is a failure to record still a stop if it comes after all work is done? R11 ignores such a stop, so the registers keep their statuses. We print the `ledger: ` line and exit with 5 all the same.
-- Should a full disk be found before the run begins? Opening a ledger only tests that its present bytes can be written, since a failure has to leave it as it was. So one that can't grow gives a stop and exit 5, and not exit 3.
-- Does reading the ledger count as parsing, which P6's time leaves out? We assume so: a signal that comes meanwhile is a stop once it has been read.
+- Should a closed register's number of pages be allowed to rise? One whose PAGES was too low may well have been published short. But it would then be `published` with pages missing, against rule 1, or be published again, against rule 2. So we make it a conflict (R19), as we do for an `unknown` one. Giving it the number that it has is still fine.
 
 ## Rules that must always hold
 1. A register is published only when the feed has ended normally, every page is there, and every look and join of its current scans has passed, in whichever run.
@@ -13,6 +11,8 @@
 5. Without a stop, the report doesn't depend on how long calls take or on the number of workers.
 6. After a stop nothing new starts, a publish under way is heard out, and the program then ends with a report.
 7. A recorded `pass` or `reject` is never called for again on the same scans.
+8. A recount loses no scan, and no `pass` or `reject` with its CALLS.
+9. A recount changes no other register.
 
 ## Other rules
 - An option and its value are two arguments. Before SCENARIO, any other argument that starts with `-` is an unknown option, including `--help`, `--` and `--workers=2`. The argument after `--ledger` is FILE, whatever it starts with.
@@ -23,6 +23,8 @@
 - A publish waits in its slot until the ledger shows that it may begin, and its deadline counts from the call. A stop during that wait leaves the register `held stopped` and open. A kill during it may leave it `unknown`.
 - Once recording has failed, that run records nothing more. So a publish that it hears out is in its report, but `unknown` in the next run. One that was waiting for the ledger is `held stopped`, and is `unknown` next time if its entry got there.
 - FILE may be a link to a ledger, but isn't created through one. If the disk fails just after FILE was created, it stays, as a ledger with no registers.
+- A recount on an absent FILE is a conflict, which doesn't create FILE. If no file can be made there, the `ledger: ` failure comes first.
+- A scenario's recounts are recorded together with its new registers, ahead of its deliveries, but the feed doesn't wait for that. A run that's killed in its first second, or whose recording fails, leaves all of them made or none.
 - A run doesn't wait for a ledger that's in use. It lets go of its own before it prints the report.
 - A call whose MS is 0 always meets its deadline.
 - Control characters in an error's path or reason are escaped, so that it stays one line.
