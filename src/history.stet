@@ -15,6 +15,7 @@ pub type Entry =
   | publishing(name: Text)  // A publish call may begin.
   | published(name: Text)
   | unpublished(name: Text)  // Each publish call failed, or none began.
+  | recounted(name: Text, pages: Page)
 
 pub Entry is Bytes { is_saved = true }
 
@@ -76,6 +77,22 @@ pub fn History.apply(edit self, entry: Entry) -> Bool {
     }
   }
 
+  // P10 and P11: a recount changes its own register's number of pages, and nothing else.
+  claim if entry is :recounted(name, pages) {
+    identical(self, History { ..old self, registers: @registers })
+      and (every other: Text {
+        other == name or identical(@registers.get(other), (old @registers).get(other))
+      })
+      and if result {
+        (old @registers).get(name) is some(before)
+          and @registers.get(name) is some(register)
+          and register.pages == pages
+          and register.has_same_work_as(before)
+      } else {
+        identical(@registers, old @registers)
+      }
+  }
+
   match entry {
     :declared(name, pages) => {
       if @registers.has(name) { return false }
@@ -116,9 +133,21 @@ pub fn History.apply(edit self, entry: Entry) -> Bool {
       if @closed.get(name) != :unknown { return false }
       _ = @closed.swap_remove(name)
     }
+    :recounted(name, pages) => {
+      if not @allows_recount(name, pages) { return false }
+      edit register = @registers.get(name) else panic("only a known register can be recounted")
+      if register.pages == pages { return false }
+      register.recount(pages)
+    }
   }
 
   true
+}
+
+// R19. A closed register keeps its number, or it would stand as published with pages missing.
+fn History.allows_recount(self, name: Str, pages: Page) -> Bool {
+  register = @registers.get(name) else return false
+  register.pages == pages or not (@closed.has(name) or register.has_scan_past(pages))
 }
 
 pub data Conflict { name: Text }

@@ -41,6 +41,16 @@ test "a publish is unknown until its outcome is recorded" {
   expect history.closed.get("bay") == :published
 }
 
+test "later entries go by a recount's number, which can't leave out a scan" {
+  var history = of(sample() + [:recounted("ash", 5), :accepted("ash", 4, "d")])
+  expect not history.apply(:recounted("ash", 3))
+  expect history.apply(:recounted("ash", 4))
+  expect not history.apply(:accepted("ash", 5, "e"))
+
+  history = of(sample() + [:recounted("ash", 1)])
+  expect history.apply(:publishing("ash"))
+}
+
 test "an entry that no run could have recorded is refused" {
   var history = of(sample() + [:publishing("bay")])
   entry: Entry = each(
@@ -57,6 +67,9 @@ test "an entry that no run could have recorded is refused" {
     :publishing("bay"),
     :published("ash"),
     :unpublished("ash"),
+    :recounted("cob", 1),
+    :recounted("ash", 3),
+    :recounted("bay", 2),
   )
   expect not history.apply(entry)
 }

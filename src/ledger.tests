@@ -1,3 +1,4 @@
+import codec
 import system { FakeDisk }
 
 with Fs, Disk, FileInfo, FileControl = FakeDisk.new()
@@ -17,6 +18,24 @@ test "a ledger is created empty, and gives back what each run recorded" {
   expect scans_in_book() == ["old", "a", "z", "b"]
   expect open("book").1.closed.get("bay") == :unknown
   expect Fs.files.keys() == ["book"]
+}
+
+test "a ledger from before there were recounts opens, and takes one" {
+  // That program wrote this, with every kind of entry that it had.
+  hex = [
+    "696e74616b65206c656467657220310a00000000000000a440292e5fc2bd324361736803c2bd3243",
+    "62617901c2bd3243636f6201c3802a43617368014161c3802a43626179014162c3802a43636f6201",
+    "4163c4d76f4362617982503b2b7bc079b0010101c1604243626179c4d76f43636f6282503b2b7bc0",
+    "79b0010101c1604243636f62c4d76f4361736882503b2b7bc079b0010002c1c13b43626179c14341",
+    "43636f62",
+  ]
+  io.save("book", codec.from_hex(hex.join("")) else panic("it's hex"))
+  run_recording([[:recounted("ash", 1)]])
+  (_, earlier) = open("book")
+  expect earlier.registers.map((name, register) => (name, register.pages))
+    == [("ash", 1), ("bay", 1), ("cob", 1)]
+  expect earlier.places.keys() == ["a", "b", "c"]
+  expect earlier.closed.map((name, status) => (name, status)) == [("bay", :published)]
 }
 
 test "only one run has a ledger at a time" {

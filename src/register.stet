@@ -91,6 +91,26 @@ pub fn Register.put_scan(edit self, page: Page, take scan: Text) {
   }
 }
 
+pub fn Register.has_scan_past(self, last: Page) -> Bool {
+  claim result == any page, _ in @scans { page > last }
+
+  @scans.any((page, _) => page > last)
+}
+
+// Adds missing pages at the end, or removes some, with their joins (R18).
+pub fn Register.recount(edit self, pages: Page) {
+  proved require not @has_scan_past(pages)
+  claim @pages == pages and @has_same_work_as(old self)
+
+  @pages = pages
+  @checks.retain((id, _) => if id.kind is :look { id.page <= pages } else { id.page < pages })
+}
+
+// P10: every page has the same scan, and every check the same state and calls.
+pub spec fn Register.has_same_work_as(self, before: Register) -> Bool {
+  identical(@scans, before.scans) and every id: CheckId { @check(id) == before.check(id) }
+}
+
 // R4, in its own words: the check hasn't begun, and has what it needs.
 pub spec fn Register.may_begin(self, id: CheckId) -> Bool {
   opaque

@@ -38,3 +38,18 @@ test "the first and last pages have one join each" {
   expect Register.new(9999).checks_of(9999) == [look(9999), join(9998)]
   expect Register.new(1).checks_of(1) == [look(1)]
 }
+
+test "a recount moves the end, and the register is judged by the new one" {
+  var register = Register.new(3)
+  for page in 1..=2 { register.put_scan(page, "s{page}") }
+  for id in [look(1), look(2), join(1)] { register.pass(id) }
+  expect register.has_scan_past(1) and not register.has_scan_past(2)
+
+  register.recount(2)
+  expect register.judge(Events { feed_ended: true }) == :publishable
+  expect Set.of(register.checks.keys()) == Set.of([look(1), look(2), join(1)])
+
+  register.recount(9999)
+  expect register.judge(Events { feed_ended: true }) == :held(:missing)
+  expect [look(1), look(2), join(1), join(2)].map(id => register.check(id).calls) == [1, 1, 1, 0]
+}
