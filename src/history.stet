@@ -152,30 +152,32 @@ fn History.allows_recount(self, name: Str, pages: Page) -> Bool {
 
 pub data Conflict { name: Text }
 
-// Adds those of SCENARIO's registers that are new, and returns their entries.
-pub fn History.declare(edit self, declared: Map<Text, Page>) -> List<Entry> {
-  if @least_conflict(declared) is some(name) { fail Conflict { name } }
+// Adds those of SCENARIO's registers that are new, makes its recounts, and returns their entries.
+pub fn History.declare(
+  edit self,
+  declared: Map<Text, Page>,
+  recounts: Map<Text, Page>,
+) -> List<Entry> {
+  if @least_conflict(declared, recounts) is some(name) { fail Conflict { name } }
 
   var entries = List<Entry>()
   for name, pages in declared {
     if @apply(:declared(name, pages)) { entries.push(:declared(name, pages)) }
   }
 
+  for name, pages in recounts {
+    if @apply(:recounted(name, pages)) { entries.push(:recounted(name, pages)) }
+  }
+
   entries
 }
 
-fn History.least_conflict(self, declared: Map<Text, Page>) -> Text? {
-  claim every name, pages in declared {
-    if @registers.get(name) is some(register) and register.pages != pages {
-      result is some(least) and least <= name
-    }
+fn History.least_conflict(self, declared: Map<Text, Page>, recounts: Map<Text, Page>) -> Text? {
+  claim every name: Text {
+    if @has_conflict(name, declared, recounts) { result is some(least) and least <= name }
   }
 
-  claim if result is some(name) {
-    @registers.get(name) is some(register)
-      and declared.get(name) is some(pages)
-      and register.pages != pages
-  }
+  claim if result is some(name) { @has_conflict(name, declared, recounts) }
 
   var found: Text? = none
   for name, pages in declared {
@@ -183,5 +185,25 @@ fn History.least_conflict(self, declared: Map<Text, Page>) -> Text? {
     if register.pages != pages and not (found is some(least) and least < name) { found = name }
   }
 
+  for name, pages in recounts {
+    if not @allows_recount(name, pages) and not (found is some(least) and least < name) {
+      found = name
+    }
+  }
+
   found
+}
+
+// Whether SCENARIO's line for this name is a conflict, in the specification's own words.
+spec fn History.has_conflict(
+  self,
+  name: Str,
+  declared: Map<Text, Page>,
+  recounts: Map<Text, Page>,
+) -> Bool {
+  register = @registers.get(name) else return recounts.has(name)
+  if declared.get(name) is some(pages) and pages != register.pages { return true }
+  new_end = recounts.get(name) else return false
+  (any page, _ in register.scans { page > new_end })
+    or (@closed.has(name) and new_end != register.pages)
 }

@@ -74,13 +74,39 @@ test "an entry that no run could have recorded is refused" {
   expect not history.apply(entry)
 }
 
+fn lines(pairs: List<(Text, Page)>) -> Map<Text, Page> { Map.of_pairs(pairs) }
+
 test "a register may be declared again, but only with the same pages" {
   var history = of(sample())
-  expect history.declare(Map<Text, Page>.of_pairs([
-    ("bay", 2),
-    ("Yew", 1),
-    ("ash", 2),
-  ])) fails Conflict { name: "ash" }
-  expect history.declare(Map<Text, Page>.of_pairs([("bay", 1), ("Yew", 2)]))
-    == [:declared("Yew", 2)]
+  expect history.declare(lines([("bay", 2), ("Yew", 1), ("ash", 2)]), Map()) fails Conflict {
+    name: "ash",
+  }
+
+  expect history.declare(lines([("bay", 1), ("Yew", 2)]), Map()) == [:declared("Yew", 2)]
+}
+
+test "only a recount that changes the number has an entry" {
+  var history = of(sample() + [:publishing("bay")])
+  recounts = lines([("bay", 1), ("ash", 1)])
+  expect history.declare(lines([("Yew", 2)]), recounts)
+    == [:declared("Yew", 2), :recounted("ash", 1)]
+  expect history.declare(lines([("Yew", 2)]), recounts).is_empty()
+}
+
+test "the least conflict of either kind is named, and nothing changes" {
+  before = of(sample() + [:accepted("ash", 2, "b"), :declared("cob", 5), :publishing("bay")])
+  var history = copy before
+  (declared, recounts, least) = each(
+    (lines([("new", 1)]), lines([("cob", 1), ("zed", 1)]), "zed"),
+    (lines([("bay", 2)]), lines([("cob", 1), ("ash", 1)]), "ash"),
+    (lines([("ash", 2)]), lines([("cob", 1), ("bay", 2)]), "ash"),
+    (lines([("cob", 1)]), lines([("ash", 2), ("bay", 2)]), "bay"),
+    (lines([("ash", 2)]), lines([("zed", 1), ("Yew", 1)]), "Yew"),
+  )
+  _ = history.declare(declared, recounts) catch conflict {
+    expect conflict.name == least and history.registers == before.registers
+    return
+  }
+
+  panic("there was no conflict")
 }

@@ -318,7 +318,7 @@ test "so do runs that go on from each other's entries, even if some are cut shor
     for _ in 0..6 {
       limits = any_limits(edit rng)
       var earlier = history.of(ledger)
-      added = earlier.declare(samples.declared())
+      added = earlier.declare(samples.declared(), Map())
       var pair = Pair {
         intake: Intake.resume(earlier, added, limits),
         model: latest.next_run(limits.workers, limits.tries),

@@ -42,11 +42,11 @@ fn main() -> u8 {
 }
 
 fn play(file: [u8], ledger_path: Setting?, limits: Limits, signals: SignalQueue) -> u8 {
-  Scenario { registers, script } = scenario.parse(file) catch e {
+  Scenario { registers, recounts, script } = scenario.parse(file) catch e {
     return io.report(bad_scenario, "malformed: line {e.line_number}")
   }
 
-  (intake, book) = begin(registers, ledger_path, limits) catch e {
+  (intake, book) = begin(registers, recounts, ledger_path, limits) catch e {
     return match e {
       Problem(problem) => report_ledger(bad_ledger, ledger_path, problem)
       Conflict(conflict) => io.report(bad_scenario, "conflict: {unquoted_line(conflict.name)}")
@@ -64,10 +64,19 @@ fn play(file: [u8], ledger_path: Setting?, limits: Limits, signals: SignalQueue)
 }
 
 // The state that the run starts in, and its ledger if it has one.
-fn begin(declared: Map<Text, Page>, ledger_path: Setting?, limits: Limits) -> (Intake, Ledger?) {
-  path = ledger_path else return (Intake.new(declared, limits), none)
+fn begin(
+  declared: Map<Text, Page>,
+  recounts: Map<Text, Page>,
+  ledger_path: Setting?,
+  limits: Limits,
+) -> (Intake, Ledger?) {
+  path = ledger_path else {
+    if recounts.keys().min() is some(name) { fail Conflict { name } }
+    return (Intake.new(declared, limits), none)
+  }
+
   var (book, history) = ledger.open("{path}")
-  added = history.declare(declared)
+  added = history.declare(declared, recounts)
   (Intake.resume(history, added, limits), book)
 }
 

@@ -100,7 +100,7 @@ fn run_spied(
   var intake = Intake.new(parsed.registers, limits), book: Ledger? = none
   if take earlier is some(opened) {
     var (file, history) = take opened
-    added = history.declare(parsed.registers)
+    added = history.declare(parsed.registers, parsed.recounts)
     intake = Intake.resume(history, added, limits)
     book = file
   }

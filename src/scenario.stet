@@ -37,7 +37,11 @@ pub fn Script.next_publish(edit self, name: Str) -> Reply<PublishAnswer> {
 
 pub fn Script.stop_delay(self) -> Duration { @stop else forever }
 
-pub data Scenario { registers: Map<Text, Page> = Map(), script: Script = Script {} }
+pub data Scenario {
+  registers: Map<Text, Page> = Map(),
+  recounts: Map<Text, Page> = Map(),
+  script: Script = Script {},
+}
 
 pub data Malformed { line_number: Int }
 
@@ -65,8 +69,12 @@ fn Scenario.add_line(edit self, fields: [Str]) {
   edit script = @script
   match fields {
     ["register", name, pages] => {
-      if @registers.has(name) { fail BadLine {} }
+      if @registers.has(name) or @recounts.has(name) { fail BadLine {} }
       @registers[parse_name(name)] = parse_pages(pages)
+    }
+    ["recount", name, pages] => {
+      if @registers.has(name) or @recounts.has(name) { fail BadLine {} }
+      @recounts[parse_name(name)] = parse_pages(pages)
     }
     ["batch", ms, end, ..] => script.batches.push_back(batch_reply(ms, end, fields[3..]))
     ["look", scan, ms, end] =>

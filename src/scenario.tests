@@ -15,9 +15,11 @@ test "every kind of line is read, and repeated lines keep their order" {
     join b a 1 silence
     publish ash 2 ok
     register ash 9999
+    recount  bay 1
     """)
   script = scenario.script
   expect scenario.registers.entry_list().map(entry => (entry.key, entry.value)) == [("ash", 9999)]
+  expect scenario.recounts.entry_list().map(entry => (entry.key, entry.value)) == [("bay", 1)]
   expect script.stop == 1h
   expect script.batches.map(reply => reply) == [
     :after(0ms, :batch([
@@ -66,6 +68,13 @@ test "the first line that breaks the format is named" {
     "register b",
     "register b 01",
     "register ash 1",
+    "recount b 0",
+    "recount b 10000",
+    "recount b 01",
+    "recount b",
+    "recount b 1 1",
+    "recount b. 1",
+    "recount ash 1",
     "stop 1",
     "batch 0",
     "batch 0 end",
@@ -79,4 +88,9 @@ test "the first line that breaks the format is named" {
     "batch 0 ok a:1000000:b",
   )
   expect parse("register ash 1\n\n# note\nstop 1\n{line}\nbad") fails Malformed { line_number: 5 }
+}
+
+test "a recount is its name's only line of either kind" {
+  second = each("recount", "register")
+  expect parse("recount ash 2\nregister elm 1\n{second} ash 2") fails Malformed { line_number: 3 }
 }
