@@ -38,9 +38,26 @@ pub type Ledger {
 
 // Creates the ledger if it's absent, and otherwise changes none of its bytes.
 pub fn open(path: Path) -> (Ledger, History) fails Problem {
-  open_and_read(path) catch io.Error(error) {
-    fail if error.reason is :busy { Problem.in_use } else { Problem.disk(error) }
+  open_and_read(path) catch io.Error(error) { fail problem_of(error) }
+}
+
+type Abandoned {}
+
+// Whether `open` would create the ledger. It creates none itself, but fails if none could be.
+pub fn would_create(path: Path) -> Bool fails Problem {
+  {
+    if io.exists(path) { return false }
+
+    // An abandoned save makes a helper file beside the path, and removes it again.
+    io.save_with(path, _ => fail Abandoned {}) catch Abandoned(_) {}
+    true
+  } catch error {
+    fail problem_of(error)
   }
+}
+
+fn problem_of(error: io.Error) -> Problem {
+  if error.reason is :busy { :in_use } else { :disk(error) }
 }
 
 fn open_and_read(path: Path) -> (Ledger, History) {

@@ -20,6 +20,13 @@ test "a ledger is created empty, and gives back what each run recorded" {
   expect Fs.files.keys() == ["book"]
 }
 
+test "asking whether a ledger would be created leaves no file" {
+  expect would_create("book") and Fs.files.is_empty()
+  expect would_create("no/book") fails Problem.disk(io.Error { reason: :missing, .. })
+  run_recording([])
+  expect not would_create("book")
+}
+
 test "a ledger from before there were recounts opens, and takes one" {
   // That program wrote this, with every kind of entry that it had.
   hex = [

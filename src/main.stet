@@ -70,11 +70,13 @@ fn begin(
   ledger_path: Setting?,
   limits: Limits,
 ) -> (Intake, Ledger?) {
-  path = ledger_path else {
-    if recounts.keys().min() is some(name) { fail Conflict { name } }
-    return (Intake.new(declared, limits), none)
+  // With no ledger yet, every recount is a conflict, which mustn't leave a new FILE behind.
+  if recounts.keys().min() is some(name) {
+    path = ledger_path else fail Conflict { name }
+    if ledger.would_create("{path}") { fail Conflict { name } }
   }
 
+  path = ledger_path else return (Intake.new(declared, limits), none)
   var (book, history) = ledger.open("{path}")
   added = history.declare(declared, recounts)
   (Intake.resume(history, added, limits), book)

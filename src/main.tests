@@ -421,11 +421,12 @@ test "a file that can't be a ledger is refused" with scenarios {
     ("/here", "it's a folder"),
     ("no/book", "no such file or folder"),
   )
-  with_scenario(one_page, () => {
+  scenario = each(one_page, "recount ash 1\n")
+  with_scenario(scenario, () => {
     write_file("empty", "")
     expect run_command("--ledger {path} s.txt")
       == CommandResult { exit_code: 3, stderr: "ledger: {path}: {reason}\n" }
-    expect scenarios.read_file("s.txt") == one_page and scenarios.read_file("empty") == ""
+    expect scenarios.read_file("s.txt") == scenario and scenarios.read_file("empty") == ""
   })
 }
 
@@ -680,6 +681,37 @@ test "without a ledger, every recount is a conflict" with scenarios {
     each("recount ash 1\nbatch 0 ok ash:1:a1\n", "recount bay 1\nregister Yew 1\nrecount ash 1")
   with_scenario(scenario, () => {
     expect run_command("s.txt") == CommandResult { exit_code: 3, stderr: "conflict: ash\n" }
+  })
+}
+
+test "a recount on an absent ledger is a conflict, which doesn't create it" with scenarios {
+  with_scenario("", () => {
+    expect_refusal("register ash 1\nrecount cob 1\nrecount bay 1", "conflict: bay")
+    expect read_file_bytes("book") is none
+  })
+}
+
+test "recounts that race a new ledger's first run lose none of its work" with scenarios {
+  with_scenario("register ash 2\nbatch 0 ok ash:1:a1", () => {
+    write_file("recount.txt", "recount ash 1\nbatch 0 fail")
+    paths = ["recount.txt", "s.txt", "recount.txt"]
+    results = simulate(
+      only: [],
+      () => tasks.map(paths, path => run_command("--ledger book --tries 1 {path}")),
+    )
+    refusals = ["conflict: ash\n", "ledger: book: in use by another run\n"]
+    expect results.all(it => it.exit_code == 1 or (it.exit_code == 3 and refusals.has(it.stderr)))
+
+    // A recount can get the lock first, even on the file that the other run has just created.
+    if results[1].exit_code == 3 {
+      expect results[1].stderr == refusals[1]
+      expect run_next("", "").stdout == "deliveries: accepted 0, repeated 0, refused 0\n"
+      return
+    }
+
+    is_recounted = results[0].exit_code == 1 or results[2].exit_code == 1
+    status = if is_recounted { "published" } else { "held missing 2" }
+    expect run_next("", "").stdout.starts_with("ash: {status}\n  page 1 a1 pass 1\n")
   })
 }
 
