@@ -311,17 +311,47 @@ test "events in any order give the model's calls and report" (seed: u64) {
   }
 }
 
+// Makes the recounts in both, which have to agree on any conflict.
+fn recount_both(
+  edit earlier: History,
+  edit expected: Model,
+  recounts: Map<Text, Page>,
+) -> List<Entry> {
+  conflict = expected.recount(recounts.map((name, pages) => (name, Int(pages))))
+  entries = earlier.declare(Map(), recounts) catch e {
+    expect conflict == e.name
+    return []
+  }
+
+  expect conflict is none
+  entries
+}
+
 test "so do runs that go on from each other's entries, even if some are cut short" (seed: u64) {
+  expect_series_like_model(seed, has_recounts: false)
+}
+
+test "and so do such runs with recounts" (seed: u64) {
+  expect_series_like_model(seed, has_recounts: true)
+}
+
+fn expect_series_like_model(seed: u64, has_recounts: Bool) {
   var rng = random.new(seed)
   for _ in 0..5 {
     var ledger = List<Entry>(), latest = Model.new(samples.registers, 1, 1)
-    for _ in 0..6 {
+    for run in 0..6 {
       limits = any_limits(edit rng)
       var earlier = history.of(ledger)
-      added = earlier.declare(samples.declared(), Map())
+      latest = latest.next_run(limits.workers, limits.tries)
+      added = if has_recounts and run > 0 {
+        recount_both(edit earlier, edit latest, samples.recounts(edit rng))
+      } else {
+        earlier.declare(samples.declared(), Map())
+      }
+
       var pair = Pair {
         intake: Intake.resume(earlier, added, limits),
-        model: latest.next_run(limits.workers, limits.tries),
+        model: latest,
         calls: List.filled(limits.workers, none),
       }
 

@@ -1,5 +1,5 @@
-// A slow, plain model of R2 to R15, written from SPEC.md. It shares only the input types with the
-// program, and works out everything by scanning its lists.
+// A slow, plain model of R2 to R15, R18 and R19, written from SPEC.md. It shares only the input
+// types with the program, and works out everything by scanning its lists.
 import ./outside { CheckAnswer, Delivery, FeedAnswer, PublishAnswer }
 
 // A look has `first == last`.
@@ -49,6 +49,29 @@ pub fn Model.next_run(self, workers: Int, tries: Int) -> Model {
 
   slots = List.filled(workers, Work.idle)
   Model { tries, books, checks, slots, accepted: @accepted, accepted_earlier: @accepted.size }
+}
+
+// Makes the recounts before a run begins, or else returns the least name that's a conflict.
+pub fn Model.recount(edit self, recounts: [(Text, Int)]) -> Text? {
+  for (name, pages) in recounts.sorted() {
+    book = @books.first_where(book => book.name == name) else return name
+    if @accepted.any(delivery => delivery.name == name and delivery.page > pages) { return name }
+    if book.is_closed() and book.pages != pages { return name }
+  }
+
+  for (name, pages) in recounts {
+    edit book = @books.first_where(book => book.name == name) else panic("it was found above")
+    for page in book.pages + 1..=pages {
+      @checks.push(Check { name, first: page, last: page })
+      @checks.push(Check { name, first: page - 1, last: page })
+    }
+
+    @checks.retain(check => check.name != name or check.last <= pages)
+    book.pages = pages
+  }
+
+  @checks.sort_by(check => (check.name[..], check.last - check.first, check.first))
+  none
 }
 
 pub fn Model.is_done(self) -> Bool { @feed != "open" and @books.all(book => book.status != "") }

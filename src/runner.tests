@@ -302,8 +302,20 @@ fn Witness.watch(edit self, outcome: Outcome) {
   }
 }
 
+// Turns the lines for the ledger's registers into recounts, with any number that it will take.
+fn with_recounts(take text: Text, take history: History, edit rng: random.Rng) -> Text {
+  for (name, declared) in samples.registers {
+    _ = history.apply(:recounted(name, 1 + rng.below(4)))
+    pages = history.registers.get(name)?.pages else continue
+    text = text.replace("register {name} {declared}", "recount {name} {pages}")
+  }
+
+  text
+}
+
 test "P7 to P9: they hold over many runs, wherever the disk or the power fails" (seed: u64)
     with Fs, Disk, FileInfo, FileControl = FakeDisk.new() {
+  has_recounts = each(false, true)
   var rng = random.new(seed), witness = Witness {}, most_closed = 0
   for _ in 0..8 {
     earlier = ledger.open("book")
@@ -317,7 +329,8 @@ test "P7 to P9: they hold over many runs, wherever the disk or the power fails" 
     loses_power = rng.below(2) == 0
     if loses_power { Disk.power_loss_after = changes } else { Fs.failing_changes = [changes] }
     story = u64(rng.below(1_000_000))
-    text = samples.scenario_text(story, story, rng.below(2) * deadline_ms)
+    var text = samples.scenario_text(story, story, rng.below(2) * deadline_ms)
+    if has_recounts { text = with_recounts(text, earlier.1, edit rng) }
     workers = 1 + rng.below(2)
     outcome = run_spied("{text}stop {rng.below(9000)}", workers, 1 + rng.below(2), earlier: earlier)
     expect outcome.trace.spans.all(span => not settled.has(span.call))

@@ -20,6 +20,14 @@ pub fn batch(edit rng: Rng) -> List<Delivery> {
   })
 }
 
+// Recounts of up to two registers, which are nearly always among those above.
+pub fn recounts(edit rng: Rng) -> Map<Text, Page> {
+  Map.of_pairs(List.filled_by(rng.below(3), _ => {
+    (name, _) = pick(edit rng, registers)
+    (if rng.below(20) == 0 { "zed" } else { name }, Page(1 + rng.below(4)))
+  }))
+}
+
 // A batch with every page, in which page P of ash is the scan ashP.
 pub fn whole_batch() -> List<Delivery> {
   registers.flat_map(((name, pages)) => {
