@@ -77,9 +77,18 @@ pub fn History.apply(edit self, entry: Entry) -> Bool {
     }
   }
 
+  claim if entry is :declared(_, _) {
+    identical(self, History { ..old self, registers: @registers })
+      and every name, _ in old @registers {
+        identical(@registers.get(name), (old @registers).get(name))
+      }
+  }
+
   // P10 and P11: a recount changes its own register's number of pages, and nothing else.
   claim if entry is :recounted(name, pages) {
     identical(self, History { ..old self, registers: @registers })
+      and result
+        == ((old self).allows_recount(name, pages) and (old @registers).get(name)?.pages != pages)
       and (every other: Text {
         other == name or identical(@registers.get(other), (old @registers).get(other))
       })
@@ -158,14 +167,76 @@ pub fn History.declare(
   declared: Map<Text, Page>,
   recounts: Map<Text, Page>,
 ) -> List<Entry> {
+  // R19: it fails exactly if there's a conflict, names the least, and then changes nothing.
+  claim every name: Text {
+    if (old self).has_conflict(name, declared, recounts) {
+      fails Conflict(least) and least.name <= name
+    }
+  }
+
+  claim if fails Conflict(conflict) {
+    identical(self, old self) and @has_conflict(conflict.name, declared, recounts)
+  }
+
+  // R18: otherwise each recount is made, and has an entry exactly if it changed the number.
+  claim if succeeds {
+    every name, pages in recounts { @registers.get(name)?.pages == pages }
+  }
+
+  claim if succeeds {
+    every name: Text {
+      every pages: Page {
+        result.has(:recounted(name, pages))
+          == (recounts.get(name) == pages and (old @registers).get(name)?.pages != pages)
+      }
+    }
+  }
+
+  // P10 and P11: no scan or result is lost, and no closed register changes, nor any that's unnamed.
+  claim identical(@places, old @places) and identical(@closed, old @closed)
+  claim every name, before in old @registers {
+    @registers.get(name) is some(register)
+      and register.has_same_work_as(before)
+      and (identical(register, before) or (recounts.has(name) and not @closed.has(name)))
+  }
+
   if @least_conflict(declared, recounts) is some(name) { fail Conflict { name } }
 
   var entries = List<Entry>()
   for name, pages in declared {
+    invariant identical(@places, old @places) and identical(@closed, old @closed)
+    invariant every other, _ in old @registers {
+      identical(@registers.get(other), (old @registers).get(other))
+    }
+
+    invariant every entry in entries { entry is :declared(_, _) }
+
     if @apply(:declared(name, pages)) { entries.push(:declared(name, pages)) }
   }
 
   for name, pages in recounts {
+    invariant identical(@places, old @places) and identical(@closed, old @closed)
+    invariant every other, before in old @registers {
+      @registers.get(other) is some(register)
+        and register.has_same_work_as(before)
+        and if recounts.get(other) is some(given)
+            and given != before.pages
+            and not _rest.has(other) {
+              register.pages == given and not @closed.has(other)
+            } else {
+              identical(register, before)
+            }
+    }
+
+    invariant every other: Text {
+      every given: Page {
+        entries.has(:recounted(other, given))
+          == (recounts.get(other) == given
+            and not _rest.has(other)
+            and (old @registers).get(other)?.pages != given)
+      }
+    }
+
     if @apply(:recounted(name, pages)) { entries.push(:recounted(name, pages)) }
   }
 
@@ -181,11 +252,31 @@ fn History.least_conflict(self, declared: Map<Text, Page>, recounts: Map<Text, P
 
   var found: Text? = none
   for name, pages in declared {
+    invariant if found is some(least) { @has_conflict(least, declared, recounts) }
+    invariant every other, given in declared {
+      if not _rest.has(other) and @registers.get(other) is some(known) and known.pages != given {
+        found is some(least) and least <= other
+      }
+    }
+
     register = @registers.get(name) else continue
     if register.pages != pages and not (found is some(least) and least < name) { found = name }
   }
 
   for name, pages in recounts {
+    invariant if found is some(least) { @has_conflict(least, declared, recounts) }
+    invariant every other: Text {
+      if @has_conflict(other, declared, recounts) and not _rest.has(other) {
+        found is some(least) and least <= other
+      }
+    }
+
+    invariant every other, given in declared {
+      if @registers.get(other) is some(known) and known.pages != given {
+        found is some(least) and least <= other
+      }
+    }
+
     if not @allows_recount(name, pages) and not (found is some(least) and least < name) {
       found = name
     }
