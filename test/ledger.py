@@ -56,6 +56,16 @@ def test_largest_ledger():
     assert run("large", lines)[1][-1] == "deliveries: accepted 0, repeated 600000, refused 0"
     assert read("large") == before
 
+    # Every register is raised, and then lowered again, but not past a scan.
+    code, report, _ = run("large", [f"recount {name} {PAGES + 1}" for name in NAMES])
+    assert (code, report.count(f"  page {PAGES + 1} missing")) == (1, len(NAMES))
+    recounts = [f"recount {name} {PAGES}" for name in NAMES]
+    before = read("large")
+    too_low = [*recounts[:-1], f"recount {NAMES[-1]} {PAGES - 1}"]
+    assert run("large", too_low) == (3, [], f"conflict: {NAMES[-1]}\n")
+    assert read("large") == before
+    assert run("large", [*recounts, "batch 0 silence", "stop 0"])[0] == 4
+
     # A copy is a whole ledger, and no check is called again.
     os.mkdir("elsewhere")
     shutil.copy("large", "elsewhere/copy")
@@ -105,6 +115,14 @@ def test_no_room():
     assert (code, report[-1]) == (0, "deliveries: accepted 300, repeated 0, refused 0")
 
 
+def test_recount_with_no_ledger():
+    os.mkdir("empty")
+    assert run("empty/book", ["recount ash 1"]) == (3, [], "conflict: ash\n")
+    assert os.listdir("empty") == []
+    assert run("no/book", ["recount ash 1"]) == (3, [], "ledger: no/book: no such file or folder\n")
+
+
 test_largest_ledger()
+test_recount_with_no_ledger()
 test_kill()
 test_no_room()
