@@ -20,7 +20,7 @@
       join 1-2 pass 1
     deliveries: accepted 3, repeated 0, refused 0
 
-It exits with 0 if every register was published, 1 if any wasn't, 2 for a bad command line, 3 for a missing or malformed scenario, an unusable ledger or a conflict with it, 4 if it was stopped by the operator, SIGINT or SIGTERM, and 5 if recording in the ledger failed.
+It exits with 0 if every register was published, 1 if any wasn't, 2 for a bad command line, 3 for a missing or malformed scenario, an unusable ledger or a conflict, 4 if it was stopped by the operator, SIGINT or SIGTERM, and 5 if recording in the ledger failed.
 
 ## Going on from an earlier run
 With `--ledger FILE`, a run starts from the registers, scans, passes and rejects of the earlier runs on FILE, and leaves alone what they published or may have (R13 to R17). So a rescan needs only its own line:
@@ -41,6 +41,18 @@ The ledger is one binary file, which a run locks and adds to. One of 2,000 regis
 - Bytes added at the end. They look like a write that a crash interrupted, and are ignored.
 - Wider damage that happens to keep the 32-bit checksum, about one time in four billion, or an edit that's made to keep it.
 
+## Correcting a register's number of pages
+If the ledger has the wrong PAGES for a register, write a `recount` line in place of its `register` line (R18, R19):
+
+    $ printf 'register fir 3\nbatch 0 ok fir:1:f1 fir:2:f2\n' > typo.txt
+    $ tmp/main --ledger book typo.txt | grep fir:
+    fir: held missing 3
+    $ echo 'recount fir 2' > mend.txt
+    $ tmp/main --ledger book mend.txt | grep fir:
+    fir: published
+
+It's a conflict if it would remove a page that has a scan, if the ledger lacks the register, or if there's no ledger. So is changing the number of a register that's `published` or `unknown`, so one that was published short stays as it is. Older ledgers open as they are, but a program from before `recount` calls a ledger damaged once a number in it has been corrected.
+
 ## What's proved
 These hold for events in any order. They're about the run's state, which the tasks ask what to do, and they start from the scenario and the ledger's entries as they were parsed, and end before the report is written.
 - **Deliveries (R2, R3).** A delivery is counted as accepted, repeated or refused by the rules of R3 and R15, and a batch adds its size to those counts, which nothing else changes. A repeated or refused one changes only its count, and no scan is ever on two pages. The feed is lost exactly at T failures in a row. That each of a batch's deliveries is applied once, left to right, is only tested.
@@ -54,12 +66,14 @@ These hold for events in any order. They're about the run's state, which the tas
 - **Closed registers (R15, P7).** A register that the ledger's entries leave closed keeps its status, scans and checks for the whole run, and gets no calls. The entry that announces a publish closes its register, and only an entry that says it wasn't published reopens it. A run adds that one only after its last try has answered `fail`, or when it made no call.
 - **Recording (R13, R16).** A run adds an entry for each accepted delivery, each `pass` or `reject`, and each publish that a slot takes. No entry is dropped until the ledger has reported it as written, and a publish isn't called before its own has been. That the file then holds them is only tested.
 - **Earlier results (R14, P8, P9).** Only a `pass` or a `reject` carries over. It keeps its state and calls, and isn't called for again, until one of its pages gets a new scan. Whatever the entries are, no scan is on two pages, and every check of a closed register has passed.
+- **Recounts (R18, R19, P10, P11).** Given a ledger's entries, a scenario is refused exactly when one of its `register` or `recount` lines is a conflict. The least such name is given, and none of its recounts is made. Otherwise each register that's recounted has its new number, with an entry for the ledger exactly if that's a change. Whether it's made or replayed, a recount leaves every scan, and every check's state and calls, as they were, and changes neither another register nor a closed one.
 
 ## What's only tested
+- That a recount is a conflict without `--ledger` or on an absent FILE, which isn't created, and that a scenario's recounts reach the file all together or not at all, even in a stopped run.
 - The ledger's file: its locking, its syncing, noticing damage, keeping a batch whole, and not growing. So P7 to P9 are proved within a run, and only tested from one run to the next: on random series of runs with failing disks and power cuts, and through main with kills and overlapping runs. The same goes for the limit of W `unknown` registers, and the exit codes 3 and 5.
-- test/ledger.py runs the built program on a ledger of 2,000 registers of 300 pages, kills it, and denies it room. The times above were measured by hand.
+- test/ledger.py runs the built program on a ledger of 2,000 registers of 300 pages, recounts them all, kills it, and denies it room. The times above were measured by hand.
 - Everything about time: deadlines, cancelling calls, hearing a stop before any more calls begin, and waking a slot's task when there's work. So are the feed's and the operator's tasks, and that each slot has just one task. P4, P5 and P6 are tested on random scenarios in simulated time, as is that no call begins after a stop that comes while the program is stalled.
-- Whole runs, with their reports and exit codes, are compared with a plain model (src/model.tests) on events in random orders. So are series of runs that go on from each other.
+- Whole runs, with their reports and exit codes, are compared with a plain model (src/model.tests) on events in random orders. So are series of runs that go on from each other, with and without recounts.
 - The command line, the scenario's format and the specification's examples have tests of their own.
 - test/large.sh runs the built program on 200,000 registers, and on registers of 9999 pages.
 - test/stop.py times P6 on the real clock, with real signals, in runs of up to 100,000 pages and 20,000 registers. It also stops runs in the middle of a large batch, of judging, and of calls that answer at once, and while they're suspended.
