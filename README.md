@@ -54,31 +54,34 @@ If the ledger has the wrong PAGES for a register, write a `recount` line in plac
 It's a conflict if it would remove a page that has a scan, if the ledger lacks the register, or if there's no ledger. So is changing the number of a register that's `published` or `unknown`, so one that was published short stays as it is. Older ledgers open as they are, but a program from before `recount` calls a ledger damaged once a number in it has been corrected.
 
 ## What's proved
-These hold for events in any order. They're about the run's state, which the tasks ask what to do, and they start from the scenario and the ledger's entries as they were parsed, and end before the report is written.
-- **Deliveries (R2, R3).** A delivery is counted as accepted, repeated or refused by the rules of R3 and R15, and a batch adds its size to those counts, which nothing else changes. A repeated or refused one changes only its count, and no scan is ever on two pages. The feed is lost exactly at T failures in a row. That each of a batch's deliveries is applied once, left to right, is only tested.
-- **Replacements (P1, R5).** A replacement resets that page's look and its joins to `waiting 0` and abandons their calls, and leaves the other checks and calls as they were. A late answer changes no check. A check is only ever `pass`, `reject` or `error` by the outcome of a call about its current scans, or by a ledger's entry for one. That an abandoned call is then cancelled is only tested.
-- **Checks (R4, R7).** A look begins only when its page is there, and a join only when both looks have passed. A check is retried exactly when it failed and has had fewer than T calls.
-- **Choosing (P3, R6).** The queue holds exactly the ready checks and the registers that are ready to publish. A free slot that asks for work gets the least of them in R6's order, and goes without only if there's none. There are W slots, and one is freed only when its call's outcome is handed in, or when a stop withdraws a publish that hasn't been called.
-- **Judging (P2, R9).** A register that isn't closed is queued for publishing exactly when there's no stop, the feed has ended and isn't lost, every page is present, every look and join has passed, and no slot has taken it yet. Any other is held as soon as the feed is over and it has no check ready or running, and not before, for the first of R9's reasons that fits. Which pages the report lists as missing is only tested.
-- **Publishing (R10).** Publishing begins only for a register that's fit at that moment, and it stays fit. Once it has begun, the register is never queued again. The call is repeated exactly after a `fail` with tries left and no stop, so never after an `ok` or a missed deadline, and the status that it ends with never changes.
-- **Stopping (R11, R12).** Once a stop has been heard, no slot gets new work, the checks under way are `cancelled`, the others keep their state, no publish is cleared to begin, and every open register whose publishing hasn't begun ends as `held stopped`. The run counts as done exactly when the feed is over and every register has its status, so not while a publish is under way. Until then there's always a feed to read, an item that's ready or a call under way.
-- **The calls.** Only a slot's task makes check and publish calls. It makes the call that it was given, and makes it again only when told to retry. It hands in the answer that came, and never a `pass`, a `reject` or a publish's answer that the call didn't give.
-- **Closed registers (R15, P7).** A register that the ledger's entries leave closed keeps its status, scans and checks for the whole run, and gets no calls. The entry that announces a publish closes its register, and only an entry that says it wasn't published reopens it. A run adds that one only after its last try has answered `fail`, or when it made no call.
-- **Recording (R13, R16).** A run adds an entry for each accepted delivery, each `pass` or `reject`, and each publish that a slot takes. No entry is dropped until the ledger has reported it as written, and a publish isn't called before its own has been. That the file then holds them is only tested.
-- **Earlier results (R14, P8, P9).** Only a `pass` or a `reject` carries over. It keeps its state and calls, and isn't called for again, until one of its pages gets a new scan. Whatever the entries are, no scan is on two pages, and every check of a closed register has passed.
-- **Recounts (R18, R19, P10, P11).** Given a ledger's entries, a scenario is refused exactly when one of its `register` or `recount` lines is a conflict. The least such name is given, and none of its recounts is made. Otherwise each register that's recounted has its new number, with an entry for the ledger exactly if that's a change. Whether it's made or replayed, a recount leaves every scan, and every check's state and calls, as they were, and changes neither another register nor a closed one.
+These rules hold within one run, whatever order things happen in. They're about what the program decides. Reading the scenario, getting work into the ledger and back out, timing, and printing the report are only tested (see the next section).
+
+- **Deliveries (R2, R3, R15).** Each delivery is accepted, repeated or refused as the rules say, and a batch adds exactly its size to those counts. A repeated or refused one changes only its count. No scan is ever on two pages. The feed is lost exactly at T failures in a row.
+- **Replacements (P1, R5).** A new scan resets its page's look and joins to `waiting 0`, and leaves every other check alone. An answer about the old scan never counts for the new one.
+- **Checks (R4, R7).** A look begins only when its page is there, and a join only when both looks have passed. A check is retried exactly when it failed and has had fewer than T calls. It's `pass` or `reject` only if a call gave that answer or the ledger has it.
+- **Workers (P3, R6).** At most W checks and publishes are under way. A free worker that asks for work gets the first that's ready in R6's order, and goes without only if there's none. It makes just that call and its retries, and passes on the answers that came.
+- **Judging (P2, R9).** A register that isn't closed becomes ready to publish exactly when the feed has ended normally, there's been no stop, every page is there, and every look and join has passed. Otherwise it's held, for the first of R9's reasons that fits, once the feed is over and its checks have settled.
+- **Publishing (R10).** Only a register that's ready is published, and it stays complete and passing from then on. The call is repeated exactly after a `fail` with tries left and no stop, so never after an `ok` or a missed deadline. The status that it ends with never changes.
+- **Stopping (R11).** Once the program has noticed a stop, no check or publish begins. Checks under way become `cancelled`, and the others keep their state. Every register ends as `held stopped`, unless its publishing had begun or an earlier run closed it.
+- **Finishing (R12).** The run is done exactly when the feed is over and every register has its status, so never while a publish is under way. Until then it always has something to do or a call to wait for.
+- **Closed registers (R15, P7).** A register that the run starts with as `published` or `unknown` keeps its status, scans and checks, and gets no calls.
+- **Recording (R13, R16).** With a ledger, each accepted delivery, each `pass` or `reject`, and each publish that's about to begin is queued for recording, and stays queued until the ledger reports it as written. A publish isn't called until its record is written. That record closes the register, and a run reopens it only if its last try answered `fail`, or if it made no call.
+- **Earlier results (R14, P9).** A `pass` or `reject` that's restored from the ledger keeps its state and CALLS, and isn't called for again, until one of its pages gets a new scan. Every other check starts as `waiting 0`.
+- **Recounts (R18, R19, P10, P11).** Once the ledger has been read, a `register` or `recount` line is a conflict exactly when the rules say so. The least such name is given, and then no recount is made. Otherwise each recounted register gets its new number, with a record for the ledger exactly if that's a change. A recount keeps every scan, and every check's state and CALLS. It changes no other register, and no closed one.
 
 ## What's only tested
+- That a run starts where the last one left off: that the ledger is accepted, and gives back the same registers, numbers of pages, scans (replaced ones too), results and statuses. The same goes for adding a scenario's new registers to it.
 - That a recount is a conflict without `--ledger` or on an absent FILE, which isn't created, and that a scenario's recounts reach the file all together or not at all, even in a stopped run.
 - The ledger's file: its locking, its syncing, noticing damage, keeping a batch whole, and not growing. So P7 to P9 are proved within a run, and only tested from one run to the next: on random series of runs with failing disks and power cuts, and through main with kills and overlapping runs. The same goes for the limit of W `unknown` registers, and the exit codes 3 and 5.
 - test/ledger.py runs the built program on a ledger of 2,000 registers of 300 pages, recounts them all, kills it, and denies it room. The times above were measured by hand.
-- Everything about time: deadlines, cancelling calls, hearing a stop before any more calls begin, and waking a slot's task when there's work. So are the feed's and the operator's tasks, and that each slot has just one task. P4, P5 and P6 are tested on random scenarios in simulated time, as is that no call begins after a stop that comes while the program is stalled.
+- Everything about time: deadlines, cancelling calls, hearing a stop before any more calls begin, and waking a free worker when there's work. So are the calls to the feed and the operator, and that each worker makes one call at a time. P4, P5 and P6 are tested on random scenarios in simulated time, as is that no call begins after a stop that comes while the program is stalled.
 - Whole runs, with their reports and exit codes, are compared with a plain model (src/model.tests) on events in random orders. So are series of runs that go on from each other, with and without recounts.
-- The command line, the scenario's format and the specification's examples have tests of their own.
+- That each of a batch's deliveries is applied once, left to right, and that a failed or ended feed leaves the counts alone.
+- The command line, the scenario's format, the report with its list of missing pages, and the specification's examples have tests of their own.
 - test/large.sh runs the built program on 200,000 registers, and on registers of 9999 pages.
 - test/stop.py times P6 on the real clock, with real signals, in runs of up to 100,000 pages and 20,000 registers. It also stops runs in the middle of a large batch, of judging, and of calls that answer at once, and while they're suspended.
 
-It isn't proved that the program never panics. That a task hands in an outcome only for a slot that has such a call is checked at run time.
+It isn't proved that the program never panics. That each answer belongs to a call that its worker has under way is checked at run time.
 
 ## The time that P6 leaves out
 After a stop, the program still has to finish parsing the scenario and the ledger, applying a batch or judging the registers, if it has begun to, and then to record its work and print the whole report. These take time in proportion to their size. Here are the times from a stop to the end, with no ledger and into a pipe on one machine. Another took 200 ms over the second row.
