@@ -30,3 +30,40 @@ All on the built program.
 - 2,000 registers of 300 pages with 32-letter names (5 s, and 0.8 s to reopen), 60 of 9999 pages (5 s), and 500,000 replacements of one page (3 s). A batch of 300,000 was safe after 0.5 s. When all 2,000 publishes fail in a run that changes anything else, the ledger grows by 150 KB, and 30 such runs took opening from 1.0 s to 1.9 s.
 
 I didn't try a real loss of power, or a real full disk.
+
+## 2027-01-06, a second review, of a2feafe
+The code is the same as above. Two more bugs, of which the first needs a very large batch and the second a failing disk. I saw no wrong report and no second publish.
+
+### Bugs
+**1. A kill loses a batch that's more than a second old, within README.md's limit, if its deliveries aren't in order.**
+- Input: first make a ledger with registers `r0` to `r1999` of 300 pages, a scan `oldI_P` on every page, and three `batch 0 fail` lines to keep them open. Then run this scenario on it, and send SIGKILL 1.2 s after the batch arrives, which is 2.2 s after the ledger first grows:
+
+      import random
+      random.seed(1)
+      pages = random.sample([(i, p) for i in range(2000) for p in range(1, 301)], 300000)
+      print("register zz 1")
+      print("batch 1000 ok", *(f"r{i}:{p}:new{i}_{p}" for i, p in pages))
+      print("batch 0 silence")
+
+- Right answer: the next run has all 300,000 new scans. R16 loses at most the last second, and README.md says that this "holds up to about 300,000 deliveries arriving at once, in one batch or several", with no word on their order. This disk syncs 15 MB in 9 ms.
+- What it did: the next run had none of them, in five trials of five. With the same deliveries sorted, it had them all, five times of five.
+- Sorted, the batch is safe after 0.6 to 0.7 s, and shuffled after 1.5 to 1.7 s. First scans take about as long as replacements, and 30 or 1000 batches as long as one. Shuffled, the limit here is about 200,000. This machine takes about twice README.md's 0.3 s over the sorted batch, so a faster one may just make it.
+
+**2. When a sync fails, a line meant for a programmer comes before the `ledger: ` line.**
+- Input: `strace -f -o /dev/null -e inject=fsync:error=EIO tmp/main --ledger book s.txt`, where book is a good ledger and s.txt a valid scenario. ENOSPC, as from a full disk, does the same.
+- Right answer: exit 3 and one line on standard error, which starts `ledger: ` (SPEC.md, Failures).
+- What it did: exit 3, with the ledger unharmed, but two lines. The first is `A file failed to close as it was dropped, so its last writes may be lost. To handle that, call Disk.close. (said once an hour)`. There's also an extra line with exit 5, when a sync fails during the run, much as the first review saw with a removed FILE.
+
+### For the owner to decide
+This adds to 4 above, and NOTES.md allows it. **One disk error can close for good a register that the report says wasn't published.** After a single failed write or sync, with the disk working again at once, registers reported as `failed` were `unknown` in the next run. After a failed sync, so were ones reported as `held stopped`, which had had no publish call. That ledger can never publish them, and the only warning is exit 5 with its `ledger: ` line.
+
+### What I tried
+All on the built program, in places that the first review doesn't list.
+- 1,500 random scenarios on the real clock, with delays, deadlines, retries and replacements during calls, against a timed model written from SPEC.md. The operator stopped 758 of them. Every report and exit code matched, as did what the next run found, for those that had a ledger.
+- 416 runs with an error or a kill injected at one read, write, sync, lock, rename, stat or truncation, while creating a ledger, recounting, and failing to publish. The next run always opened the ledger, and found no published register open again and at most W `unknown`. No helper file was left at the end.
+- Answers and deadlines that fall due during a batch of 600,000, and `--deadline 1` under that load.
+- 600,000 batches of one delivery, forward and backward (6 s), and 20,000 publishes by one worker with a ledger (5 s).
+- A scenario's writer, a report's reader and a sync that each stall for 40 s.
+- FILE as SCENARIO itself, as `-`, as an empty argument, with a trailing slash and with a 255-byte name. Also the report appended to FILE, and a conflict with all three standard streams closed.
+
+I didn't try a real loss of power, a network disk, or a user who lacks permissions.
