@@ -67,6 +67,9 @@ fn open_and_read(path: Path) -> (Ledger, History) {
   }
 
   file = io.open_to_write(path, create: false)
+
+  // Reading a pipe or a terminal could wait forever.
+  if file.stat().kind is not :file { fail Problem.not_a_ledger }
   file.lock(wait: 0s)
   header = read_header(file)
   history = read_history(file, header)
