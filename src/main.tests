@@ -1,4 +1,5 @@
 // These tests run the real main on a simulated machine.
+import io
 import tasks
 import server/scenarios {
   CommandResult, HostProcess, read_file_bytes, run_command, set_disk_fault, start_command,
@@ -776,5 +777,48 @@ test "whatever fails, a scenario's recounts are all made or none, and keep the e
     next = run_next("", "")
     expect next == CommandResult { exit_code: 1, stdout }
       or (next == before and first.exit_code != 4)
+  })
+}
+
+// The ways in which another program can take "book" from under a run.
+type Meddling = move | remove | replace | overwrite
+
+// The last two leave these bytes there.
+fn meddle(how: Meddling, other: [u8]) {
+  scenarios.main_host()
+    .run_function(
+      () => {
+        match how {
+          :move => io.rename("book", "away", durable: false)
+          :remove => io.remove("book", durable: false)
+          :replace => io.save("book", other, durable: false)
+          :overwrite => {
+            file = io.open_to_write("book", create: false)
+            file.resize(0)
+            file.write_at(0, other)
+          }
+        }
+      } catch error {
+        panic("{error}")
+      }
+    )
+}
+
+fn read_book() -> List<u8> { read_file_bytes("book") else panic("there's a ledger") }
+
+const lost_book = "ledger: book: moved, removed, replaced or written over during the run\n"
+
+test "a run whose ledger is moved or written over doesn't publish" with scenarios {
+  how: Meddling = each(:overwrite, :move)
+  with_scenario("", () => {
+    expect run_next("", "").exit_code == 0
+    backup = read_book()
+    expect run_next("", "register a 1").exit_code == 1
+    process = start_next("", "batch 800 ok a:1:a1")
+    _ = tasks.sleep(400ms)
+    meddle(how, backup)
+    expect process.wait_for_exit(1s) == 5 and process.stderr() == lost_book
+    expect process.stdout().starts_with("a: held stopped\n")
+    expect read_file_bytes("book") == if how is :move { none } else { some(backup) }
   })
 }
