@@ -1,5 +1,6 @@
 // These tests run the real main on a simulated machine.
 import io
+import sim
 import tasks
 import server/scenarios {
   CommandResult, HostProcess, read_file_bytes, run_command, set_disk_fault, start_command,
@@ -820,5 +821,51 @@ test "a run whose ledger is moved or written over doesn't publish" with scenario
     expect process.wait_for_exit(1s) == 5 and process.stderr() == lost_book
     expect process.stdout().starts_with("a: held stopped\n")
     expect read_file_bytes("book") == if how is :move { none } else { some(backup) }
+  })
+}
+
+// Starts the scenario on a ledger in which ash is ready to publish, with syncs that take 100 ms.
+fn start_on_slow_disk(scenario: Str) -> HostProcess {
+  set_disk_fault(:ok)
+  meddle(:remove, [])
+  expect run_next("--tries 1", "{one_page}batch 0 fail").exit_code == 1
+  set_disk_fault(:slow(100ms))
+  start_next("--tries 2", scenario)
+}
+
+// The registers that got a publish call, with their statuses.
+fn publishes_in(report: Str) -> List<Str> {
+  report.lines().filter(line => line.cut(' ').1 is some("published" | "failed" | "unknown"))
+}
+
+test "whenever a run loses its ledger, it begins no publish, leaves FILE alone and exits with 5"
+    with scenarios {
+  set_time_limit(120s)
+  how = each(Meddling.all)
+  scenario = each(
+    "register bay 1\nbatch 300 ok bay:1:b\nlook b 300 pass\npublish ash 400 ok",
+    "publish ash 500 fail\npublish ash 500 ok",
+    "publish ash 400 fail\npublish ash 400 fail",
+    "batch 1100 ok",
+    "batch 0 silence\nstop 1100",
+  )
+  moment = 250ms + 100ms * each(0..=10)
+  with_scenario("", () => {
+    sim.set_max_delay(0ms)
+    expect run_next("", three_scans(1)).exit_code == 0
+    other = read_book()
+
+    // A signal at that moment shows which calls had begun.
+    stopped = start_on_slow_disk(scenario)
+    _ = tasks.sleep(moment)
+    stopped.signal(:term)
+    expect stopped.wait_for_exit(5s) is not none
+
+    process = start_on_slow_disk(scenario)
+    _ = tasks.sleep(moment)
+    meddle(how, other)
+    expect process.wait_for_exit(5s) == 5 and process.stderr().contains("ledger: book: ")
+    expect publishes_in(process.stdout()) == publishes_in(stopped.stdout())
+    expect read_file_bytes("book") == if how is :move | :remove { none } else { some(other) }
   })
 }
