@@ -4,6 +4,9 @@
 // entries are on the disk, so they count all together or not at all. Whatever a crash leaves past
 // that end is ignored, and anything wrong before it is damage. This relies on the disk to write the
 // header, which is within one sector, whole or not at all.
+//
+// The lock only keeps out other runs. Any other program can move the file or write over it, so each
+// change to it comes straight after a look at whether it's still this run's ledger.
 import bytes
 import crc
 import io
@@ -12,7 +15,7 @@ import ./history { Entry, History }
 const magic: [u8] = "intake ledger 1\n"
 const header_size = magic.size + 8 + 4
 
-pub type Problem = disk(io.Error) | in_use | not_a_ledger | damaged
+pub type Problem = disk(io.Error) | in_use | not_a_ledger | damaged | lost
 
 pub fn Problem.reason(self) -> Text {
   match self {
@@ -20,6 +23,7 @@ pub fn Problem.reason(self) -> Text {
     :in_use => "in use by another run"
     :not_a_ledger => "not a ledger"
     :damaged => "damaged"
+    :lost => "moved, removed, replaced or written over during the run"
   }
 }
 
@@ -27,9 +31,27 @@ data Header { end: Size = header_size, checksum: u32 = 0 }
 
 fn Header.encode(self) -> List<u8> { concat([magic, u64(@end).be_bytes(), @checksum.be_bytes()]) }
 
+// What a run knows its ledger by. There are two headers from when a new one is written until it's
+// synced, since the file may then have either.
+pub type Mark { path: Path, identity: io.Stat, headers: List<Header> }
+
+// Fails unless the path still leads to that ledger. This doesn't wait, or read the entries.
+pub fn Mark.confirm(self) fails Problem {
+  is_there = @is_there() catch error { fail Problem.disk(error) }
+  if not is_there { fail Problem.lost }
+}
+
+fn Mark.is_there(self) -> Bool {
+  found = io.stat(@path) else return false
+  if not found.is_same_file(@identity) or @headers.any(it => it.end > found.size) { return false }
+  start = io.open(@path).read_exact(0, header_size) else return false
+  @headers.any(it => it.encode() == start)
+}
+
 // No other run can open the file until this is dropped.
 pub type Ledger {
   file: io.File,
+  pub readonly mark: Mark,
   header: Header,
   original: Header,           // as this run found it
   open_publishes: Int = 0,    // this run's `publishing` entries that no `unpublished` has undone
@@ -69,16 +91,19 @@ fn open_and_read(path: Path) -> (Ledger, History) {
   file = io.open_to_write(path, create: false)
 
   // Reading a pipe or a terminal could wait forever.
-  if file.stat().kind is not :file { fail Problem.not_a_ledger }
+  identity = file.stat()
+  if identity.kind is not :file { fail Problem.not_a_ledger }
   file.lock(wait: 0s)
   header = read_header(file)
   history = read_history(file, header)
 
   // The last run may have ended before its header or the file's name reached the disk. This also
   // shows that the file can be written.
-  write_header(file, header)
+  mark = Mark { path, identity, headers: [header] }
+  var book = Ledger { file, mark, header, original: header }
+  book.write_header(header, _ => {})
   io.sync_parent(path)
-  (Ledger { file, header, original: header }, history)
+  (book, history)
 }
 
 fn read_header(file: io.File) -> Header {
@@ -105,14 +130,10 @@ fn read_history(file: io.File, header: Header) -> History {
   history
 }
 
-fn write_header(file: io.File, header: Header) {
-  file.write_at(0, header.encode())
-  file.sync()
-}
-
 // Returns once the entries would survive a loss of power. If it fails, the ledger has all of them
-// or none, and nothing more may be recorded.
-pub fn Ledger.record(edit self, entries: [Entry]) fails io.Error {
+// or none, and nothing more may be recorded. It tells `announce` of each change to its mark, so
+// that other tasks can look at the file meanwhile.
+pub fn Ledger.record(edit self, entries: [Entry], announce: fn(Mark)) fails Problem {
   for entry in entries {
     match entry {
       :publishing(_) => @open_publishes += 1
@@ -121,29 +142,63 @@ pub fn Ledger.record(edit self, entries: [Entry]) fails io.Error {
     }
   }
 
-  if @has_changed or @open_publishes > 0 { @append(entries) } else { @rewind() }
+  {
+    if @has_changed or @open_publishes > 0 { @append(entries, announce) } else { @rewind(announce) }
+  } catch io.Error(error) {
+    fail Problem.disk(error)
+  }
 }
 
-fn Ledger.append(edit self, entries: [Entry]) {
+fn Ledger.append(edit self, entries: [Entry], announce: fn(Mark)) {
   var added = List<u8>()
   for entry in entries { bytes.encode_to(entry, edit added) }
+  header = Header { end: @header.end + added.size, checksum: crc.crc32c(@header.checksum, added) }
 
   @cut_tail()
+  @mark.confirm()
   @file.write_at(@header.end, added)
   @file.sync()
-  @header = Header { end: @header.end + added.size, checksum: crc.crc32c(@header.checksum, added) }
-  write_header(@file, @header)
+
+  // A copy from just before has the same header, so the mark wouldn't show that it was put back.
+  if @file.read_exact(@header.end, added.size) != added { fail Problem.lost }
+  @write_header(header, announce)
 }
 
 // Drops this run's entries, which cancel out. Otherwise a register whose publishing fails in every
 // run would keep growing the ledger.
-fn Ledger.rewind(edit self) {
-  @header = @original
-  write_header(@file, @header)
+fn Ledger.rewind(edit self, announce: fn(Mark)) {
+  @write_header(@original, announce)
   @cut_tail()
+}
+
+fn Ledger.write_header(edit self, header: Header, announce: fn(Mark)) {
+  @mark.confirm()
+  @mark.headers.push(header)
+  announce(@mark)
+  @file.write_at(0, header.encode())
+  @file.sync()
+  @header = header
+  @mark.headers = [header]
+  announce(@mark)
 }
 
 // Writing over what's past the end isn't enough, since a block whose sync failed can stay lost.
 fn Ledger.cut_tail(self) {
-  if @file.size() > @header.end { @file.resize(@header.end) }
+  if @file.size() <= @header.end { return }
+  @mark.confirm()
+  @file.resize(@header.end)
+}
+
+// Fails unless the path leads to all that has been recorded. It reads it all, so it's for a run's
+// end.
+pub fn Ledger.confirm_whole(self) fails Problem {
+  var checksum: u32 = 0
+  @file.read_with(at: header_size, max_bytes: @header.end - header_size, piece => {
+    checksum = crc.crc32c(checksum, piece)
+  }) catch error {
+    fail Problem.disk(error)
+  }
+
+  if checksum != @header.checksum { fail Problem.lost }
+  @mark.confirm()
 }

@@ -6,7 +6,9 @@ with Fs, Disk, FileInfo, FileControl = FakeDisk.new()
 // One run on the ledger "book", which records each group of entries in turn.
 fn run_recording(groups: [List<Entry>]) {
   var book = open("book").0
-  for entries in groups { book.record(entries) }
+  for entries in groups {
+    book.record(entries, _ => {})
+  }
 }
 
 fn scans_in_book() -> List<Text> { open("book").1.places.keys() }

@@ -59,8 +59,8 @@ fn play(file: [u8], ledger_path: Setting?, limits: Limits, signals: SignalQueue)
     return io.report(lost_output, "the report is incomplete: {e}")
   }
 
-  error = ending.recording_error else return report.exit_code(ending.intake)
-  report_ledger(recording_failed, ledger_path, :disk(error))
+  problem = ending.ledger_problem else return report.exit_code(ending.intake)
+  report_ledger(recording_failed, ledger_path, problem)
 }
 
 // The state that the run starts in, and its ledger if it has one.

@@ -869,3 +869,30 @@ test "whenever a run loses its ledger, it begins no publish, leaves FILE alone a
     expect read_file_bytes("book") == if how is :move | :remove { none } else { some(other) }
   })
 }
+
+test "a copy from just before a record, put back while that's synced, is left whole"
+    with scenarios {
+  with_scenario("", () => {
+    process = start_on_slow_disk("batch 400 ok")
+    _ = tasks.sleep(400ms)
+    backup = read_book()
+    while read_book() == backup { _ = tasks.sleep(10ms) }
+    meddle(:overwrite, backup)
+    expect process.wait_for_exit(1s) == 5 and process.stderr() == lost_book
+    expect process.stdout().starts_with("ash: held stopped\n") and read_book() == backup
+  })
+}
+
+test "a change to the entries alone is noticed by the end, and writing the same bytes is no change"
+    with scenarios {
+  (mask, exit_code, stderr) = each((u8(1), 5, lost_book), (u8(0), 1, ""))
+  with_scenario("", () => {
+    process = start_next("", "register ash 1\nbatch 800 ok")
+    _ = tasks.sleep(400ms)
+    var changed = read_book()
+    changed[changed.size - 1] ^= mask
+    meddle(:overwrite, changed)
+    expect process.wait_for_exit(1s) == exit_code and process.stderr() == stderr
+    expect process.stdout().starts_with("ash: held missing 1\n") and read_book() == changed
+  })
+}

@@ -6,11 +6,10 @@
 //
 // If the program has been suspended or busy, a stop may be waiting its turn behind other tasks. So
 // before a task asks what to do, it calls `hear_stop`.
-import io
 import sockets { SignalQueue }
 import tasks { Notify }
 import ./intake { AfterCall, Call, Intake }
-import ./ledger { Ledger }
+import ./ledger { Ledger, Mark, Problem }
 import ./limits { Limits }
 import ./outside { CheckAnswer, Outside, PublishAnswer }
 
@@ -43,6 +42,24 @@ fn Heard.is_behind(self, now: MonotonicTime) -> Bool {
 
 fn Heard.catch_up_to(edit self, time: MonotonicTime) { @time = max(@time else time, time) }
 
+// What every task may know of the ledger, if there is one.
+type Recording { mark: Mark?, problem: Problem? = none }
+
+shared port Recorder = Recording { mark_in_use, set_mark, failure, note_failure }
+
+fn Recording.mark_in_use(self) -> Mark? {
+  if @problem is none { @mark } else { none }
+}
+
+fn Recording.set_mark(edit self, take mark: Mark) { @mark = mark }
+
+fn Recording.failure(self) -> Problem? { @problem }
+
+// The first problem is the one to report, unless the ledger turns out to be lost.
+fn Recording.note_failure(edit self, take problem: Problem) {
+  if @problem is none or problem is :lost { @problem = problem }
+}
+
 type Runner {
   deadline: Duration,
   signals: read SignalQueue,
@@ -52,7 +69,7 @@ type Runner {
   cancel_slot: List<Notify>,
 }
 
-pub data Ending { intake: Intake, recording_error: io.Error? }
+pub data Ending { intake: Intake, ledger_problem: Problem? }
 
 // Runs until all work is done and recorded. Any of the `signals` is a stop.
 pub fn run(
@@ -75,50 +92,64 @@ pub fn run(
     cancel_slot: List.filled_by(limits.workers, _ => Notify.new()),
   }
 
-  with Desk = take intake, Hearing = Heard {} {
-    (recording_error, _, _) = tasks.race(
+  with Desk = take intake, Hearing = Heard {}, Recorder = Recording { mark: book?.mark } {
+    _ = tasks.race(
       () => runner.work_and_record(edit book),
       () => runner.stop_after(wait_for_operator),
       () => runner.stop_after(() => signals.next() is not none),
     )
-    Ending { intake: Desk.hand_over(), recording_error }
+    Ending { intake: Desk.hand_over(), ledger_problem: Recorder.failure() }
   }
 }
 
-fn Runner.work_and_record(self, edit book: Ledger?) -> io.Error? {
-  if edit book is some(open) { return tasks.all(() => @record(edit open), () => @work()).0 }
-  @work()
-  none
+fn Runner.work_and_record(self, edit book: Ledger?) {
+  edit open = book else return @work()
+  _ = tasks.all(() => @record(edit open), () => @work())
+  if Recorder.failure() is none {
+    open.confirm_whole() catch problem { Recorder.note_failure(problem) }
+  }
 }
 
-// Each turn records all the entries that came during the last. A failure is a stop (R17).
-fn Runner.record(self, edit book: Ledger) -> io.Error? {
+// Each turn records all the entries that came during the last.
+fn Runner.record(self, edit book: Ledger) {
   // Entries count as recorded only once the ledger has taken them.
-  claim before Ledger.record(_, entries) {
+  claim before Ledger.record(_, entries, _) {
     last Desk.unrecorded_entries returned given and given == entries
   }
 
   claim before Desk.mark_recorded(count) {
-    last Ledger.record(_, entries) returned _
+    last Ledger.record(_, entries, _) returned _
       and entries.size == count
       and Desk.mark_recorded.calls.size + 1 == Ledger.record.calls.size
   }
 
-  loop {
-    while not Desk.should_record() {
-      if Desk.is_done() { return none }
+  while Recorder.failure() is none {
+    if not Desk.should_record() {
+      if Desk.is_done() { return }
       wait_for(@changed)
+      continue
     }
 
     entries = Desk.unrecorded_entries()
-    book.record(entries) catch error {
-      @stop()
-      return error
+    book.record(entries, mark => Recorder.set_mark(mark)) catch problem {
+      return @stop_recording(problem)
     }
 
     Desk.mark_recorded(entries.size)
     @recorded.wake_all()
   }
+}
+
+// A failure to record is a stop (R17).
+fn Runner.stop_recording(self, problem: Problem) {
+  Recorder.note_failure(problem)
+  @stop()
+}
+
+// Stops the run if FILE is no longer its ledger (R20).
+fn Runner.look_at_ledger(self) {
+  mark = Recorder.mark_in_use() else return
+  mark.confirm() catch problem { @stop_recording(problem) }
 }
 
 fn wait_for(news: Notify) {
@@ -194,6 +225,7 @@ fn Runner.clear_publish(self, slot: Int) -> Bool {
 
     @changed.wake_all()
     wait_for(@recorded)
+    @look_at_ledger()
     @hear_stop()
     @changed.wake_all()  // Recording has been waiting for this publish to begin.
   }
@@ -260,7 +292,13 @@ fn Runner.finish_check(self, slot: Int, answer: CheckAnswer) -> AfterCall {
 }
 
 fn Runner.finish_publish(self, slot: Int, answer: PublishAnswer?) -> AfterCall {
-  if answer == :failed { @hear_stop() } else { @hear_signal() }
+  if answer == :failed {
+    @look_at_ledger()
+    @hear_stop()
+  } else {
+    @hear_signal()
+  }
+
   Desk.finish_publish(slot, answer)
 }
 
