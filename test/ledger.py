@@ -1,5 +1,5 @@
 #!/usr/bin/env python3
-# Runs the built program, $PROGRAM, on real ledgers: the largest, killed ones and ones that can't grow.
+# Runs the built program, $PROGRAM, on real ledgers: the largest, and killed, full and lost ones.
 import os
 import resource
 import shutil
@@ -122,7 +122,22 @@ def test_recount_with_no_ledger():
     assert run("no/book", ["recount ash 1"]) == (3, [], "ledger: no/book: no such file or folder\n")
 
 
+def test_lost_ledger():
+    message = "ledger: lost: moved, removed, replaced or written over during the run\n"
+    assert run("backup", [])[0] == 0
+    for command in ["rm lost", "cp backup new; mv new lost", "mv lost away", "cp backup lost"]:
+        shutil.copy("backup", "lost")
+        process = start("lost", ["register a 1", "batch 2000 ok a:1:a1"])
+        while process.poll() is None and read("lost").startswith(read("backup")):
+            time.sleep(0.01)
+        subprocess.run(command, shell=True, check=True)
+        report, error = process.communicate()
+        assert (process.returncode, report.splitlines()[0], error) == (5, "a: held stopped", message)
+        assert read("lost") == read("backup") if "cp" in command else not os.path.exists("lost")
+
+
 test_largest_ledger()
 test_recount_with_no_ledger()
 test_kill()
 test_no_room()
+test_lost_ledger()
