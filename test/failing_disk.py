@@ -1,17 +1,22 @@
 #!/usr/bin/env python3
 # Runs the built program, $PROGRAM, while strace makes its system calls fail.
+import itertools
 import os
 import shutil
 import subprocess
 import sys
+import time
 
 
-def start(scenario, *faults):
+def start(scenario, *faults, on_ledger_only=False):
     with open("s.txt", "w") as file:
         file.write(scenario)
     command = [os.environ["PROGRAM"], "--tries", "1", "--ledger", "book", "s.txt"]
     if faults:
-        command = ["strace", "-f", "-o", "trace", *(f"--inject={it}" for it in faults), *command]
+        options = [f"--inject={fault}" for fault in faults]
+        if on_ledger_only:
+            options += ["-P", "book", "-P", os.path.realpath("book")]
+        command = ["strace", "-f", "--quiet=all", "-o", "trace", *options, *command]
     return subprocess.Popen(command, stdout=subprocess.PIPE, stderr=subprocess.PIPE, text=True)
 
 
@@ -32,9 +37,78 @@ def test_failed_sync():
     assert (code, error) == (5, message)
 
 
+def new_ledger():
+    """Makes one in which a and b are open, and ready to publish."""
+    remove_ledger()
+    assert run("register a 1\nregister b 1\nbatch 0 ok a:1:a1 b:1:b1\nbatch 0 fail")[0] == 1
+
+
+def remove_ledger():
+    if os.path.exists("book"):
+        os.remove("book")
+
+
+def damage_ledger():
+    new_ledger()
+    os.truncate("book", 30)
+
+
+def trace():
+    with open("trace") as file:
+        return file.read()
+
+
+def expect_one_line(error):
+    assert error.startswith("ledger: book: ") and error.count("\n") == 1, error
+
+
+def test_each_call_fails():
+    """Each kind of call fails from each of its turns on, and every close of the ledger does too."""
+    calls = ["fsync", "pwrite64", "preadv2", "ftruncate", "flock", "openat2", "newfstatat", "statx"]
+    for prepare, scenario, usual in [
+        (remove_ledger, "register a 1\nbatch 0 ok a:1:a1", (0, "")),
+        (new_ledger, "publish a 0 fail\npublish b 0 fail", (1, "")),
+        (new_ledger, "register a 2", (3, "conflict: a\n")),
+        (damage_ledger, "", (3, "ledger: book: damaged\n")),
+    ]:
+        for call in calls:
+            for turn in itertools.count(1):
+                prepare()
+                faults = [f"{call}:error=EIO:when={turn}+", "close:error=ENOSPC"]
+                code, report, error = finish(start(scenario, *faults, on_ledger_only=True))
+                if (code, error) != usual:
+                    expect_one_line(error)
+                    assert code == (5 if report else 3), (faults, code)
+                if "EIO" not in trace():
+                    assert (code, error) == usual
+                    break
+
+    # A new ledger's first syncs are of a helper file and of the folder.
+    for turn in range(1, 5):
+        remove_ledger()
+        code, _, error = run("", f"fsync:error=EIO:when={turn}")
+        expect_one_line(error)
+        assert code == 3
+
+
+def test_removed_during_each_sync():
+    for turn in range(1, 7):
+        new_ledger()
+        open("trace", "w").close()
+        process = start("publish a 300 ok", "fsync:delay_enter=300ms")
+        while process.poll() is None and trace().count("fsync(") < turn:
+            time.sleep(0.01)
+        os.remove("book")
+        code, _, error = finish(process)
+        assert error == "ledger: book: moved, removed, replaced or written over during the run\n", error
+        assert code == 5 and not os.path.exists("book")
+
+
 if not shutil.which("strace") or subprocess.run(["strace", "-o", "trace", "true"]).returncode != 0:
     with open(os.environ["SKIP_FILE"], "w") as skip:
         skip.write("strace can't be used here")
     sys.exit()
 
 test_failed_sync()
+test_each_call_fails()
+test_removed_during_each_sync()
