@@ -28,7 +28,7 @@
 - FILE may be a link to a ledger, but isn't created through one. If the disk fails just after FILE was created, it stays, as a ledger with no registers.
 - A recount on an absent FILE is a conflict, which doesn't create FILE. If no file can be made there, the `ledger: ` failure comes first.
 - A scenario's recounts are recorded together with its new registers, ahead of its deliveries, but the feed doesn't wait for that. A run that's killed in its first second, or whose recording fails, leaves all of them made or none.
-- A run doesn't wait for a ledger that's in use. It lets go of its own before it prints the report.
+- A run doesn't wait for a ledger that's in use. It lets go of its own before it prints the report. An error in closing it is ignored, since all that counts as recorded has been synced.
 - A call whose MS is 0 always meets its deadline.
 - Control characters in an error's path or reason are escaped, so that it stays one line.
 - If the report can't be written, the program says so on standard error and exits with 101. A closed pipe ends it with 141.

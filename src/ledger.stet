@@ -44,18 +44,40 @@ pub fn Mark.confirm(self) fails Problem {
 fn Mark.is_there(self) -> Bool {
   found = io.stat(@path) else return false
   if not found.is_same_file(@identity) or @headers.any(it => it.end > found.size) { return false }
-  start = io.open(@path).read_exact(0, header_size) else return false
-  @headers.any(it => it.encode() == start)
+
+  file = io.open(@path)
+  start = file.read_exact(0, header_size) catch error {
+    close_quietly(file)
+    fail error
+  }
+
+  close_quietly(file)
+  @headers.any(it => start == it.encode())
 }
 
-// No other run can open the file until this is dropped.
-pub type Ledger {
+// No other run can open the file until this is closed.
+pub unique type Ledger {
   file: io.File,
+  // Syncs go through this handle, which only reads. One that writes would complain on standard
+  // error if the file were removed during a sync.
+  syncer: io.File,
   pub readonly mark: Mark,
   header: Header,
   original: Header,           // as this run found it
   open_publishes: Int = 0,    // this run's `publishing` entries that no `unpublished` has undone
   has_changed: Bool = false,  // whether this run has recorded any other kind
+} must finish
+
+pub fn Ledger.close(take self) {
+  Ledger { file, syncer, .. } = take self
+  close_quietly(syncer)
+  close_quietly(file)
+}
+
+// A file that's just dropped complains on standard error if closing fails. But that loses nothing
+// here, since only what has been synced counts as recorded.
+fn close_quietly(take file: io.File) {
+  file.close() catch _ {}
 }
 
 // Creates the ledger if it's absent, and otherwise changes none of its bytes.
@@ -89,21 +111,35 @@ fn open_and_read(path: Path) -> (Ledger, History) {
   }
 
   file = io.open_to_write(path, create: false)
+  (identity, header, history, syncer) = lock_and_read(file, path) catch e {
+    close_quietly(file)
+    fail e
+  }
 
+  mark = Mark { path, identity, headers: [header] }
+  var book = Ledger { file, syncer, mark, header, original: header }
+
+  // The last run may have ended before its header or the file's name reached the disk. This also
+  // shows that the file can be written, and that the path still led to it for the syncer.
+  {
+    book.write_header(header, _ => {})
+    io.sync_parent(path)
+  } catch e {
+    book.close()
+    fail e
+  }
+
+  (book, history)
+}
+
+fn lock_and_read(file: io.File, path: Path) -> (io.Stat, Header, History, io.File) {
   // Reading a pipe or a terminal could wait forever.
   identity = file.stat()
   if identity.kind is not :file { fail Problem.not_a_ledger }
+
   file.lock(wait: 0s)
   header = read_header(file)
-  history = read_history(file, header)
-
-  // The last run may have ended before its header or the file's name reached the disk. This also
-  // shows that the file can be written.
-  mark = Mark { path, identity, headers: [header] }
-  var book = Ledger { file, mark, header, original: header }
-  book.write_header(header, _ => {})
-  io.sync_parent(path)
-  (book, history)
+  (identity, header, read_history(file, header), io.open(path))
 }
 
 fn read_header(file: io.File) -> Header {
@@ -157,7 +193,7 @@ fn Ledger.append(edit self, entries: [Entry], announce: fn(Mark)) {
   @cut_tail()
   @mark.confirm()
   @file.write_at(@header.end, added)
-  @file.sync()
+  @syncer.sync()
 
   // A copy from just before has the same header, so the mark wouldn't show that it was put back.
   if @file.read_exact(@header.end, added.size) != added { fail Problem.lost }
@@ -176,7 +212,7 @@ fn Ledger.write_header(edit self, header: Header, announce: fn(Mark)) {
   @mark.headers.push(header)
   announce(@mark)
   @file.write_at(0, header.encode())
-  @file.sync()
+  @syncer.sync()
   @header = header
   @mark.headers = [header]
   announce(@mark)

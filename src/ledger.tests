@@ -7,18 +7,29 @@ with Fs, Disk, FileInfo, FileControl = FakeDisk.new()
 fn run_recording(groups: [List<Entry>]) {
   var book = open("book").0
   for entries in groups {
-    book.record(entries, _ => {})
+    book.record(entries, _ => {}) catch problem {
+      book.close()
+      fail problem
+    }
   }
+
+  book.close()
 }
 
-fn scans_in_book() -> List<Text> { open("book").1.places.keys() }
+pub fn history_in_book() -> History {
+  (book, history) = open("book")
+  book.close()
+  history
+}
+
+fn scans_in_book() -> List<Text> { history_in_book().places.keys() }
 
 test "a ledger is created empty, and gives back what each run recorded" {
   expect scans_in_book().is_empty()
   run_recording([history.sample(), [:publishing("bay")]])
   run_recording([[:accepted("ash", 2, "b")]])
   expect scans_in_book() == ["old", "a", "z", "b"]
-  expect open("book").1.closed.get("bay") == :unknown
+  expect history_in_book().closed.get("bay") == :unknown
   expect Fs.files.keys() == ["book"]
 }
 
@@ -40,7 +51,7 @@ test "a ledger from before there were recounts opens, and takes one" {
   ]
   io.save("book", codec.from_hex(hex.join("")) else panic("it's hex"))
   run_recording([[:recounted("ash", 1)]])
-  (_, earlier) = open("book")
+  earlier = history_in_book()
   expect earlier.registers.map((name, register) => (name, register.pages))
     == [("ash", 1), ("bay", 1), ("cob", 1)]
   expect earlier.places.keys() == ["a", "b", "c"]
@@ -48,16 +59,16 @@ test "a ledger from before there were recounts opens, and takes one" {
 }
 
 test "only one run has a ledger at a time" {
-  first = open("book")
-  expect open("book") fails Problem.in_use
-  _ = take first
-  _ = open("book")
+  (first, _) = open("book")
+  expect history_in_book() fails Problem.in_use
+  first.close()
+  _ = history_in_book()
 }
 
 test "any other file is refused, and left as it was" {
   text = each("", "intake", "register ash 1\nbatch 0 ok ash:1:a1\n")
   io.save("book", text)
-  expect open("book") fails Problem.not_a_ledger
+  expect history_in_book() fails Problem.not_a_ledger
   expect io.read_text("book") == text
 }
 
@@ -70,24 +81,24 @@ test "every changed byte and every cut is noticed" {
       changed[at] ^= mask
       io.save("book", changed)
       if at < magic.size {
-        expect open("book") fails Problem.not_a_ledger
+        expect history_in_book() fails Problem.not_a_ledger
       } else {
-        expect open("book") fails Problem.damaged
+        expect history_in_book() fails Problem.damaged
       }
     }
 
     io.save("book", whole[..at])
     if at < header_size {
-      expect open("book") fails Problem.not_a_ledger
+      expect history_in_book() fails Problem.not_a_ledger
     } else {
-      expect open("book") fails Problem.damaged
+      expect history_in_book() fails Problem.damaged
     }
   }
 }
 
 test "entries that make no sense are damage, even with the right checksum" {
   run_recording([[:accepted("ash", 1, "a")]])
-  expect open("book") fails Problem.damaged
+  expect history_in_book() fails Problem.damaged
 }
 
 test "what's past the end is ignored, and then removed by the next record" {
@@ -112,7 +123,7 @@ test "a run whose publishes all fail leaves no trace, but one that's under way d
   expect io.read("book") == before
 
   run_recording([both, [:unpublished("bay")]])
-  expect open("book").1.closed.keys() == ["cob"]
+  expect history_in_book().closed.keys() == ["cob"]
 }
 
 test "a loss of power keeps all of a record or none, and all if it had returned" {

@@ -46,14 +46,18 @@ fn play(file: [u8], ledger_path: Setting?, limits: Limits, signals: SignalQueue)
     return io.report(bad_scenario, "malformed: line {e.line_number}")
   }
 
-  (intake, book) = begin(registers, recounts, ledger_path, limits) catch e {
+  var (intake, book) = begin(registers, recounts, ledger_path, limits) catch e {
     return match e {
       Problem(problem) => report_ledger(bad_ledger, ledger_path, problem)
       Conflict(conflict) => io.report(bad_scenario, "conflict: {unquoted_line(conflict.name)}")
     }
   }
 
-  ending = with Lines = script, Outside = Player {} { runner.run(intake, book, limits, signals) }
+  ending = with Lines = script, Outside = Player {} {
+    runner.run(intake, edit book, limits, signals)
+  }
+
+  if take book is some(open) { open.close() }
 
   io.with_stdout(add => report.write(ending.intake, add)) catch e {
     return io.report(lost_output, "the report is incomplete: {e}")
@@ -78,7 +82,11 @@ fn begin(
 
   path = ledger_path else return (Intake.new(declared, limits), none)
   var (book, history) = ledger.open("{path}")
-  added = history.declare(declared, recounts)
+  added = history.declare(declared, recounts) catch conflict {
+    book.close()
+    fail conflict
+  }
+
   (Intake.resume(history, added, limits), book)
 }
 

@@ -864,7 +864,7 @@ test "whenever a run loses its ledger, it begins no publish, leaves FILE alone a
     process = start_on_slow_disk(scenario)
     _ = tasks.sleep(moment)
     meddle(how, other)
-    expect process.wait_for_exit(5s) == 5 and process.stderr().contains("ledger: book: ")
+    expect process.wait_for_exit(5s) == 5 and process.stderr() == lost_book
     expect publishes_in(process.stdout()) == publishes_in(stopped.stdout())
     expect read_file_bytes("book") == if how is :move | :remove { none } else { some(other) }
   })

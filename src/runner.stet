@@ -74,7 +74,7 @@ pub data Ending { intake: Intake, ledger_problem: Problem? }
 // Runs until all work is done and recorded. Any of the `signals` is a stop.
 pub fn run(
   take intake: Intake,
-  take book: Ledger?,
+  edit book: Ledger?,
   limits: Limits,
   signals: SignalQueue,
 ) -> Ending {

@@ -95,14 +95,14 @@ fn run_spied(
   take earlier: (Ledger, History)? = none,
 ) -> Outcome {
   sim.set_max_delay(0ms)
-  parsed = scenario.parse(text)
+  parsed = scenario.parse(text) catch _ { panic("it's malformed") }
   limits = Limits { workers, deadline_ms, tries }
-  var intake = Intake.new(parsed.registers, limits), book: Ledger? = none
-  if take earlier is some(opened) {
+  var (intake, book): (Intake, Ledger?) = if take earlier is some(opened) {
     var (file, history) = take opened
-    added = history.declare(parsed.registers, parsed.recounts)
-    intake = Intake.resume(history, added, limits)
-    book = file
+    added = history.declare(parsed.registers, parsed.recounts) catch _ { panic("it's a conflict") }
+    (Intake.resume(history, added, limits), some(file))
+  } else {
+    (Intake.new(parsed.registers, limits), none)
   }
 
   start = Clock.monotonic()
@@ -115,10 +115,11 @@ fn run_spied(
     ending = sockets.receive_signals(
       [:term],
       signals => tasks.cancel_when(
-        () => run(intake, book.take(), limits, signals),
+        () => run(intake, edit book, limits, signals),
         () => stall_after(upsets.stall),
       ),
     )
+    if take book is some(open) { open.close() }
     Outcome { intake: ending.intake, trace: Tracing.snapshot(), took: Clock.monotonic() - start }
   }
 }
