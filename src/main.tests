@@ -896,3 +896,51 @@ test "a change to the entries alone is noticed by the end, and writing the same 
     expect process.stdout().starts_with("ash: held missing 1\n") and read_book() == changed
   })
 }
+
+test "after one failed write or sync, later runs still find how each publish ended" with scenarios {
+  with_scenario("", () => {
+    both = "register a 1\nregister b 1\nbatch 0 ok a:1:a1 b:1:b1\nbatch 0 fail"
+    expect run_next("--tries 1", both).exit_code == 1
+    sim.set_max_delay(0ms)
+    process = start_next("--tries 1", "publish a 50 ok\npublish b 50 fail")
+    _ = tasks.sleep(25ms)
+    changes = each(0..4)
+    scenarios.main_host().edit_disk(disk => { disk.failing_changes = [changes] })
+    expect process.wait_for_exit(1s) == 5
+    expect process.stderr() == "ledger: book: the system reported an error\n"
+    expect publishes_in(process.stdout()) == ["a: published", "b: failed"]
+
+    next = run_next("--tries 1", "publish a 0 fail")
+    expect next.exit_code == 0 and publishes_in(next.stdout) == ["a: published", "b: published"]
+  })
+}
+
+test "of a published, a failed and an unknown register, only the second stays open" with scenarios {
+  with_scenario("", () => {
+    var scenario = """
+      register a 1
+      register b 1
+      register c 1
+      batch 0 ok a:1:a1 b:1:b1 c:1:c1
+      publish a 50 ok
+      publish b 50 fail
+      publish c 0 silence
+      """
+    var report = """
+      a: published
+        page 1 a1 pass 1
+      b: failed
+        page 1 b1 pass 1
+      c: unknown
+        page 1 c1 pass 1
+      deliveries: accepted 3, repeated 0, refused 0
+      """
+    expect_next_report("--tries 1 --deadline 600", scenario, 1, report)
+    expect_refusal("recount c 2\nrecount b 2\n", "conflict: c")
+    expect_refusal("recount a 2\nbatch 0 ok a:2:a2\n", "conflict: a")
+
+    scenario = "recount a 1\nrecount c 1\npublish a 0 silence\npublish c 0 ok\n"
+    report = report.replace("b: failed", "b: published").replace("accepted 3", "accepted 0")
+    expect_next_report("", scenario, 1, report)
+  })
+}
