@@ -1,4 +1,5 @@
 // Whole runs in simulated time, with a spy between the runner and the scenario's player.
+import io
 import random
 import sim
 import sockets { FakeSignals }
@@ -317,6 +318,7 @@ fn with_recounts(take text: Text, take history: History, edit rng: random.Rng) -
 test "P7 to P9: they hold over many runs, wherever the disk or the power fails" (seed: u64)
     with Fs, Disk, FileInfo, FileControl = FakeDisk.new() {
   has_recounts = each(false, true)
+  fails_twice = each(false, true)
   var rng = random.new(seed), witness = Witness {}, most_closed = 0
   for _ in 0..8 {
     earlier = ledger.open("book")
@@ -329,6 +331,13 @@ test "P7 to P9: they hold over many runs, wherever the disk or the power fails" 
     changes = rng.below(40)
     loses_power = rng.below(2) == 0
     if loses_power { Disk.power_loss_after = changes } else { Fs.failing_changes = [changes] }
+
+    // With an earlier failure, that one comes while recording is tried again.
+    if fails_twice {
+      gap = rng.below(min(changes, 14) + 1)
+      Fs.failing_changes = if loses_power { [changes - gap] } else { [changes - gap, gap] }
+    }
+
     story = u64(rng.below(1_000_000))
     var text = samples.scenario_text(story, story, rng.below(2) * deadline_ms)
     if has_recounts { text = with_recounts(text, earlier.1, edit rng) }
@@ -350,4 +359,45 @@ test "a new ledger doesn't change the report" (story: u64, workers: Workers, tri
   text = samples.scenario_text(story, story, deadline_ms - 200)
   outcome = run_spied(text, workers, tries, earlier: ledger.open("book"))
   expect report.text_of(outcome.intake) == untimed_report(scenario.parse(text).script, tries)
+}
+
+// Makes "book" a ledger in which each of the sample registers is open, and ready to publish.
+fn make_all_ready() {
+  declarations = samples.registers.map(((name, pages)) => "register {name} {pages}\n").join("")
+  scans = samples.whole_batch().map(it => " {it.name}:{it.page}:{it.scan}").join("")
+  _ = run_spied("{declarations}batch 0 ok{scans}\nbatch 0 fail", 1, 1, earlier: ledger.open("book"))
+}
+
+test "R21: whichever call to the disk fails once, the ledger agrees with the report" (
+  story: u64,
+  workers: Workers,
+  is_new: Bool,
+) with Fs, Disk, FileInfo, FileControl = FakeDisk.new() {
+  set_time_limit(120s)
+  var rng = random.new(story)
+  var text = if is_new { samples.scenario_text(story, 0, 0) } else { "" }
+  for (name, _) in samples.registers {
+    end = samples.pick<Str>(edit rng, ["ok", "fail", "fail", "fail", "silence"])
+    text.add("publish {name} {50 * rng.below(3)} {end}\n")
+  }
+
+  var calls = 0
+  loop {
+    io.remove("book")
+    if not is_new { make_all_ready() }
+    earlier = ledger.open("book")
+    Fs.failing_calls = [calls]
+    reported = run_spied(text, workers, 1, earlier: earlier).intake
+    if not Fs.failing_calls.is_empty() { return }
+
+    Disk.restart(rng.below(10))
+    found = ledger.history_in_book()
+    for name, status in reported.statuses {
+      expect found.closed.get(name)
+        == if status is :published | :unknown { some(status) } else { none }
+      expect found.registers.get(name)?.scans == reported.registers.get(name)?.scans
+    }
+
+    calls += 1
+  }
 }
