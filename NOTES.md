@@ -14,6 +14,7 @@
 8. A recount loses no scan, and no `pass` or `reject` with its CALLS.
 9. A recount changes no other register.
 10. After a report with exit 0, 1 or 4, FILE itself holds everything that carries over.
+11. However recording fails or is tried again, the ledger isn't damaged by it, and rule 2 holds.
 
 ## Other rules
 - An option and its value are two arguments. Before SCENARIO, any other argument that starts with `-` is an unknown option, including `--help`, `--` and `--workers=2`. The argument after `--ledger` is FILE, whatever it starts with.
@@ -22,7 +23,7 @@
 - If the program is suspended or busy when a stop comes, nothing starts afterward, even if answers from before the stop were waiting. A signal goes ahead of all of those, so their checks are `cancelled`. The operator's stop only goes ahead of failures and missed deadlines.
 - A stop or a signal that comes after all work is done changes nothing, and the report is printed whole.
 - A publish waits in its slot until the ledger shows that it may begin, and its deadline counts from the call. A stop during that wait leaves the register `held stopped` and open. A kill during it may leave it `unknown`.
-- Once recording has failed, that run records nothing more. So a publish that it hears out is in its report, but `unknown` in the next run. One that was waiting for the ledger is `held stopped`, and is `unknown` next time if its entry got there.
+- Once the disk has failed, that run records nothing until R21's try. That records the publishes' outcomes first, and then the rest of the run's work. The `ledger: ` line gives the first failure, unless FILE then turns out to be lost.
 - A run looks at FILE before each retry of a publish too, so a `fail` after FILE was lost gives `failed`. If FILE is lost while it's still being read, that's exit 3.
 - A link that's pointed elsewhere, or a copy that's renamed over FILE, replaces it (R20). Touching FILE, or writing the same bytes over it, changes nothing. Once a run has found FILE lost, it writes no more, even if FILE is put back.
 - FILE may be a link to a ledger, but isn't created through one. If the disk fails just after FILE was created, it stays, as a ledger with no registers.

@@ -167,22 +167,62 @@ fn read_history(file: io.File, header: Header) -> History {
 }
 
 // Returns once the entries would survive a loss of power. If it fails, the ledger has all of them
-// or none, and nothing more may be recorded. It tells `announce` of each change to its mark, so
+// or none, and only `record_again` may follow. It tells `announce` of each change to its mark, so
 // that other tasks can look at the file meanwhile.
 pub fn Ledger.record(edit self, entries: [Entry], announce: fn(Mark)) fails Problem {
+  var open_publishes = @open_publishes, has_changed = @has_changed
   for entry in entries {
     match entry {
-      :publishing(_) => @open_publishes += 1
-      :unpublished(_) => @open_publishes -= 1
-      else => @has_changed = true
+      :publishing(_) => open_publishes += 1
+      :unpublished(_) => open_publishes -= 1
+      else => has_changed = true
     }
   }
 
+  // Entries that cancel out are dropped. Otherwise a register whose publishing fails in every run
+  // would keep growing the ledger.
+  cancels_out = open_publishes == 0 and not has_changed
   {
-    if @has_changed or @open_publishes > 0 { @append(entries, announce) } else { @rewind(announce) }
+    if cancels_out { @write_header(@original, announce) } else { @append(entries, announce) }
+    (@open_publishes, @has_changed) = (open_publishes, has_changed)
+    if cancels_out { @cut_tail() }
   } catch io.Error(error) {
     fail Problem.disk(error)
   }
+}
+
+// Tries once more after the disk has failed (R21). `entries` are those of any failed record and all
+// since, and no publish may be under way or waiting.
+pub fn Ledger.record_again(edit self, entries: [Entry]) fails Problem {
+  @undo_failed_record() catch io.Error(error) { fail Problem.disk(error) }
+
+  var outcomes = List<Entry>(), work = List<Entry>()
+  for entry in entries {
+    match entry {
+      // A publish that the ledger doesn't show never began, so it needs neither of its entries. Nor
+      // do any if the failure came just after they had cancelled out.
+      :publishing(_) => {}
+      :published(name) | :unpublished(name) => if @open_publishes > 0
+          and not entries.has(:publishing(name)) {
+        outcomes.push(entry)
+      }
+      else => work.push(entry)
+    }
+  }
+
+  // The outcomes go first, in case there's only room for those.
+  for group in [outcomes, work] {
+    if not group.is_empty() {
+      @record(group, _ => {})
+    }
+  }
+}
+
+fn Ledger.undo_failed_record(edit self) {
+  // Once a sync has failed, so does every other through that handle.
+  @mark.confirm()
+  close_quietly(replace(edit @syncer, io.open(@mark.path)))
+  @write_header(@header, _ => {})
 }
 
 fn Ledger.append(edit self, entries: [Entry], announce: fn(Mark)) {
@@ -198,13 +238,6 @@ fn Ledger.append(edit self, entries: [Entry], announce: fn(Mark)) {
   // A copy from just before has the same header, so the mark wouldn't show that it was put back.
   if @file.read_exact(@header.end, added.size) != added { fail Problem.lost }
   @write_header(header, announce)
-}
-
-// Drops this run's entries, which cancel out. Otherwise a register whose publishing fails in every
-// run would keep growing the ledger.
-fn Ledger.rewind(edit self, announce: fn(Mark)) {
-  @write_header(@original, announce)
-  @cut_tail()
 }
 
 fn Ledger.write_header(edit self, header: Header, announce: fn(Mark)) {

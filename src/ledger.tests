@@ -136,3 +136,21 @@ test "a loss of power keeps all of a record or none, and all if it had returned"
   count = scans_in_book().size
   expect count == 103 or (count == 3 and not has_returned)
 }
+
+test "a second try records how a publish ended, even with no room for the other work" {
+  run_recording([history.sample()])
+  outcome: Entry = each(:published("bay"), :unpublished("bay"))
+  batch = List.filled_by(100, i => Entry.accepted("ash", 2, "scan{i}"))
+  Fs.max_file_size = io.read("book").size + 100
+  var (book, _) = open("book")
+  var failures = 0
+  for entries in [List<Entry>.filled(1, :publishing("bay")), batch] {
+    book.record(entries, _ => {}) catch _ { failures += 1 }
+  }
+
+  book.record_again(batch + [outcome]) catch _ { failures += 1 }
+  book.close()
+  expect failures == 2 and scans_in_book().size == 3
+  expect history_in_book().closed.get("bay")
+    == if outcome is :published(_) { some(:published) } else { none }
+}

@@ -944,3 +944,34 @@ test "of a published, a failed and an unknown register, only the second stays op
     expect_next_report("", scenario, 1, report)
   })
 }
+
+test "there's no second try on a ledger that's lost after the disk has failed" with scenarios {
+  how = each(Meddling.all)
+  with_scenario("", () => {
+    expect run_next("", "").exit_code == 0
+    backup = read_book()
+    process = start_next("", "{three_scans(1)}publish ash 3000 ok\nlook b1 1000 pass")
+    _ = tasks.sleep(500ms)
+    changes = each(0..4)
+    scenarios.main_host().edit_disk(disk => { disk.failing_changes = [changes] })
+    _ = tasks.sleep(1500ms)
+    meddle(how, backup)
+    expect process.wait_for_exit(3s) == 5 and process.stderr() == lost_book
+    expect process.stdout().starts_with("ash: published\n")
+    expect read_file_bytes("book") == if how is :move | :remove { none } else { some(backup) }
+  })
+}
+
+test "nor on one that was found lost, and is then put back" with scenarios {
+  with_scenario("", () => {
+    noticer = each("look b1 1000 pass", "publish bay 1000 fail")
+    process = start_next("", "{three_scans(1)}publish ash 3000 ok\n{noticer}")
+    _ = tasks.sleep(500ms)
+    before = read_book()
+    meddle(:overwrite, [])
+    _ = tasks.sleep(1500ms)
+    meddle(:overwrite, before)
+    expect process.wait_for_exit(3s) == 5 and process.stderr() == lost_book
+    expect read_book() == before
+  })
+}

@@ -105,8 +105,22 @@ pub fn run(
 fn Runner.work_and_record(self, edit book: Ledger?) {
   edit open = book else return @work()
   _ = tasks.all(() => @record(edit open), () => @work())
-  if Recorder.failure() is none {
-    open.confirm_whole() catch problem { Recorder.note_failure(problem) }
+  finish_recording(edit open) catch problem { Recorder.note_failure(problem) }
+}
+
+// Once all work is done, looks at the ledger a last time (R20), or tries once more (R21).
+fn finish_recording(edit book: Ledger) {
+  // There's a second try exactly if the disk failed, and it's given all that's still unrecorded.
+  claim Ledger.record_again.calls.size
+    == if Recorder.failure returned some(:disk(_)) { 1 } else { 0 }
+  claim before Ledger.record_again(_, entries) {
+    last Desk.unrecorded_entries returned given and given == entries
+  }
+
+  match Recorder.failure() {
+    none => book.confirm_whole()
+    some(:disk(_)) => book.record_again(Desk.unrecorded_entries())
+    some(_) => {}
   }
 }
 

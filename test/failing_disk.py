@@ -104,6 +104,26 @@ def test_removed_during_each_sync():
         assert code == 5 and not os.path.exists("book")
 
 
+def test_one_passing_failure():
+    def statuses(report):
+        return [line[3:] for line in report.splitlines() if line.startswith(("a: ", "b: "))]
+
+    for call in ["pwrite64", "fsync"]:
+        for turn in itertools.count(2):
+            new_ledger()
+            fault = f"{call}:error=EIO:when={turn}"
+            scenario = "publish a 50 ok\npublish b 50 fail"
+            code, report, error = finish(start(scenario, fault, on_ledger_only=True))
+            if "EIO" not in trace():
+                assert turn > 4
+                break
+
+            assert code == 5
+            expect_one_line(error)
+            later = [it if it == "published" else "held feed-lost" for it in statuses(report)]
+            assert len(later) == 2 and statuses(run("batch 0 fail")[1]) == later, fault
+
+
 if not shutil.which("strace") or subprocess.run(["strace", "-o", "trace", "true"]).returncode != 0:
     with open(os.environ["SKIP_FILE"], "w") as skip:
         skip.write("strace can't be used here")
@@ -112,3 +132,4 @@ if not shutil.which("strace") or subprocess.run(["strace", "-o", "trace", "true"
 test_failed_sync()
 test_each_call_fails()
 test_removed_during_each_sync()
+test_one_passing_failure()
