@@ -10,6 +10,7 @@ import tempfile
 import time
 
 LIMIT = 300_000
+SILENT_OLD_LOOKS = [f"look old{number:029} 0 silence" for number in range(600_000)]
 COMMAND = [os.environ["PROGRAM"], "--tries", "1", "--deadline", "60000", "--ledger", "book", "s.txt"]
 
 
@@ -33,19 +34,23 @@ def batch(delay, age, places):
     return f"batch {delay} ok {' '.join(scans)}"
 
 
-def new_ledger(registers, pages):
-    """Returns its places. Each has a scan that has passed, and every register is open."""
+def new_ledger(registers, pages, state="passed"):
+    """Returns its places, whose scans are all missing, waiting or passed. No register is closed."""
     if os.path.exists("book"):
         os.remove("book")
     places = [(r, page) for r in range(registers) for page in range(1, pages + 1)]
     lines = [f"register {name(r)} {pages}" for r in range(registers)]
-    run([*lines, batch(0, "old", places), "batch 0 fail"])
+    if state != "missing":
+        lines.append(batch(0, "old", places))
+    if state == "waiting":
+        lines += [*SILENT_OLD_LOOKS, "stop 100"]
+    run([*lines, "batch 0 fail"])
     return places
 
 
 def expect_kept(title, places):
-    # The new register's entry shows when the run has begun.
-    write_scenario(["register new 1", batch(500, "new", places), "batch 0 silence"])
+    # The new register's entry shows when the run has begun. The batch is the next thing recorded.
+    write_scenario(["register new 1", batch(500, "new", places), "batch 0 silence", *SILENT_OLD_LOOKS])
     size = os.path.getsize("book")
     process = subprocess.Popen(COMMAND)
     try:
@@ -72,7 +77,29 @@ def test_shuffled_replacements():
     expect_kept("shuffled replacements", random.sample(new_ledger(2000, 300), LIMIT))
 
 
+def test_any_order():
+    def some(places):
+        return random.sample(places, LIMIT)
+
+    def last_pages(places):
+        return random.choices([it for it in places if it[1] == places[-1][1]], k=LIMIT)
+
+    orders = {
+        "sorted": lambda places: sorted(some(places)),
+        "backward": lambda places: sorted(some(places), reverse=True),
+        "shuffled": some,
+        "page by page": lambda places: sorted(some(places), key=lambda it: -it[1]),
+        "the last pages over and over": last_pages,
+    }
+    for registers, pages in [(2000, 300), (60, 9999)]:
+        for state in ["missing", "waiting", "passed"]:
+            for title, order in orders.items():
+                places = order(new_ledger(registers, pages, state))
+                expect_kept(f"{registers} registers, {state}, {title}", places)
+
+
 random.seed(1)
 with tempfile.TemporaryDirectory() as folder:
     os.chdir(folder)
     test_shuffled_replacements()
+    test_any_order()
