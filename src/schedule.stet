@@ -1,7 +1,8 @@
 // Which ready item takes a free slot (R6).
+import bitset { BitSet }
 import sorted { SortedMap }
-import ./checks { CheckId }
-import ./limits { Workers }
+import ./checks { CheckId, Kind }
+import ./limits { Page, Workers }
 
 // Work on the named register.
 pub type Item = check(name: Text, id: CheckId) | publish(name: Text)
@@ -42,15 +43,53 @@ pub spec fn goes_before(a: Item, b: Item) -> Bool {
   }
 }
 
+// The pages of one register's ready checks.
+type ReadyChecks { looks: BitSet = BitSet.new(), joins: BitSet = BitSet.new() }
+  claim every page: Int {
+    if @looks.has(page) or @joins.has(page) { Page.of(page) is not none }
+  }
+
+spec fn ReadyChecks.has(self, id: CheckId) -> Bool { @pages(id.kind).has(id.page) }
+
+fn ReadyChecks.pages(self, kind: Kind) -> edit BitSet {
+  if kind is :look { @looks } else { @joins }
+}
+
+fn ReadyChecks.first(self) -> CheckId? {
+  claim if result is some(least) { @has(least) }
+  claim every id: CheckId {
+    if @has(id) {
+      result is some(least)
+        and if id.kind == least.kind { least.page <= id.page } else { least.kind is :look }
+    }
+  }
+
+  if @looks.first_from(0) is some(page) { return CheckId { kind: :look, page } }
+  CheckId { kind: :join, page: try @joins.first_from(0) }
+}
+
 // The ready items. They're kept in order, so that choosing doesn't have to look at them all.
-pub type Queue { items: SortedMap<Rank, Item> = SortedMap.new() }
-  claim @items.is_valid()
-  claim every entry in @items.entries() { entry.key == rank(entry.value) }
+//
+// Each register's checks are kept apart. A delivery looks up several, and searching all registers'
+// for each is too slow for R16's second if a large batch is out of order.
+pub type Queue {
+  checks: Map<Text, ReadyChecks> = Map(),
+  with_checks: SortedMap<Text, ()> = SortedMap.new(),
+  publishes: SortedMap<Text, ()> = SortedMap.new(),
+}
+  claim @with_checks.is_valid() and @publishes.is_valid()
+  claim every name: Text { @with_checks.has(name) == @checks.has(name) }
+  claim every _, ready in @checks {
+    any id: CheckId { ready.has(id) }
+  }
 
 // Whether the item is in the queue.
 pub spec fn Queue.has(self, item: Item) -> Bool {
   opaque
-  @items.has(rank(item))
+  match item {
+    :check(name, id) => @checks.get(name) is some(ready) and ready.has(id)
+    :publish(name) => @publishes.has(name)
+  }
 }
 
 pub fn Queue.new() -> Queue {
@@ -62,7 +101,13 @@ pub fn Queue.new() -> Queue {
 pub fn Queue.add(edit self, take item: Item) {
   claim every other: Item { @has(other) == (other == old item or (old self).has(other)) }
 
-  _ = @items.put(rank(item), item)
+  match take item {
+    :check(name, id) => {
+      if not @checks.has(name) { _ = @with_checks.put(name, ()) }
+      @checks.get_or_insert(name, ReadyChecks {}).pages(id.kind).add(id.page)
+    }
+    :publish(name) => _ = @publishes.put(name, ())
+  }
 }
 
 // Returns whether the item was there.
@@ -70,14 +115,25 @@ pub fn Queue.remove(edit self, item: Item) -> Bool {
   claim result == (old self).has(item)
   claim every other: Item { @has(other) == (other != item and (old self).has(other)) }
 
-  @items.remove(rank(item)) is not none
+  match item {
+    :check(name, id) => {
+      edit ready = @checks.get(name) else return false
+      if not ready.pages(id.kind).remove(id.page) { return false }
+      if ready.first() is none {
+        _ = @checks.swap_remove(name)
+        _ = @with_checks.remove(name)
+      }
+
+      true
+    }
+    :publish(name) => @publishes.remove(name) is not none
+  }
 }
 
 pub fn Queue.has_check_for(self, name: Str) -> Bool {
   claim result == any id: CheckId { @has(:check(name, id)) }
 
-  var from_name = @items.iter().at_least(Rank { is_publish: false, name })
-  from_name.next() is some(entry) and entry.value is :check(found, _) and found == name
+  @checks.has(name)
 }
 
 // Returns the item that should start now, if any.
@@ -90,6 +146,11 @@ pub fn Queue.next(self, under_way: Size, workers: Workers) -> Item? {
     }
   }
 
-  head = try @items.first()
-  choose([head.value], under_way, workers)
+  choose([try @first()], under_way, workers)
+}
+
+fn Queue.first(self) -> Item? {
+  name = @with_checks.first()?.key else return :publish(try @publishes.first()?.key)
+  ready = @checks.get(name) else panic("those names are its keys")
+  :check(name, ready.first() else panic("a register is dropped with its last check"))
 }

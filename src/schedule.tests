@@ -1,5 +1,7 @@
+import random
 import ./checks { Kind }
 import ./limits { Page }
+import ./samples { pick }
 
 fn check(name: Str, kind: Kind, page: Page) -> Item { :check(name, CheckId { kind, page }) }
 
@@ -24,4 +26,25 @@ test "items leave the queue in R6's order" {
   }
 
   expect queue.next(0, 4) is none
+}
+
+test "the queue agrees with a plain list, whatever is added and removed" (seed: u64) {
+  var rng = random.new(seed), queue = Queue.new(), plain = List<Item>()
+  for _ in 0..200 {
+    name = pick<Str>(edit rng, ["Z", "a", "a-"])
+    page = pick<Page>(edit rng, [1, 63, 64, 9999])
+    item =
+      pick<Item>(edit rng, [check(name, :look, page), check(name, :join, page), :publish(name)])
+    if rng.below(5) < 2 {
+      queue.add(item)
+      plain.push_unique(item)
+    } else {
+      removed = if rng.below(2) == 0 { item } else { choose(plain, 0, 1) else item }
+      expect queue.remove(removed) == plain.has(removed)
+      plain.retain(other => other != removed)
+    }
+
+    expect queue.next(0, 1) == choose(plain, 0, 1)
+    expect queue.has_check_for(name) == plain.any(it => it is :check(owner, _) and owner == name)
+  }
 }
