@@ -724,6 +724,8 @@ pub fn Intake.finish_check(edit self, slot: Int, answer: CheckAnswer) -> AfterCa
   }
 
   edit register = register_in(edit @registers, name)
+  prove register.standing(@events) is :too_early
+  prove not @statuses.has(name) and not @ready.has(:publish(name))
   if answer is :failed and register.check(id).calls < @limits.tries {
     register.begin_call(id)
     return :retry
