@@ -32,12 +32,20 @@ With `--ledger FILE`, a run starts from the registers, scans, passes and rejects
     $ tmp/main --ledger book friday.txt | head -1
     elm: published
 
-The ledger is one binary file, which a run locks and adds to. One of 2,000 registers of 300 pages takes 40 to 100 MB, by the length of its names, and about half a second to open. A run that changes nothing leaves it the same size, even if it tries a `failed` register again.
+The ledger is one binary file, which a run locks and adds to. FILE has to be an ordinary file or a link to one. One of 2,000 registers of 300 pages takes 40 to 100 MB, by the length of its names, and about half a second to open. A run that changes nothing leaves it the same size, even if it tries a `failed` register again.
 
-**What a kill or a loss of power costs.** Work is recorded as it happens, usually within milliseconds. R16's one second holds up to about 300,000 deliveries arriving at once, in one batch or several, on a disk that syncs in under 100 ms. On one machine, a batch of 300,000 was safe after 0.3 s, and one of 600,000 after 0.8 s. A larger one takes longer, but is still kept whole or not at all. No publish call begins until the ledger shows that it may have. All of this needs a disk that keeps what it has synced, writes a sector whole or not at all, and has file locks that every run can see.
+**What a kill or a loss of power costs.** Work is recorded as it happens, usually within milliseconds. R16's one second holds up to about 300,000 deliveries arriving at once, in one batch or several, in any order, and as first scans or replacements, on a disk that syncs in under 100 ms. On one machine, with 2,000 registers of 300 pages, a batch of 300,000 was safe after 0.2 to 0.5 s if sorted, and 0.4 to 0.8 s in the worst order tried. That includes its two syncs, of about 15 ms in all. A larger batch takes longer, but is still kept whole or not at all. No publish call begins until the ledger shows that it may have. All of this needs a disk that keeps what it has synced, writes a sector whole or not at all, and has file locks that every run can see.
+
+**If the disk fails during a run,** the run stops, hears out its publishes, and tries once more to record how they ended (R21). If that works, later runs agree with its report. If it doesn't, they may call a register `unknown` that was `published`, `failed` or `held stopped`. The exit code is 5 either way, so **keep the report of any run that exits with 5**: it may be the only record of what was published.
+
+**If FILE is moved, removed, replaced or written over during a run,** the run stops with exit 5, and writes no more to either file (R20). So keep that report too. A run looks before each write and each publish call, and before its report, which has these limits:
+- A run that's only waiting doesn't notice until one of those comes.
+- A change in the instant after a look is missed until the next. A publish call can then still begin, or one write can land in a ledger that's being copied over FILE, and damage it. Nothing notices a change after the last look.
+- Only the last look reads all of FILE. The others go by which file it is, its size and its header.
+- A change that's undone between two looks isn't noticed.
 
 **What damage can't be noticed.** A ledger is refused if it's been cut short anywhere, or if any one of its bytes has changed. These aren't noticed:
-- FILE, or just its 28-byte header, put back to an older copy, or FILE swapped for another ledger. What was published since can then be published again, as it can if runs go on from two copies.
+- FILE, or just its 28-byte header, put back to an older copy, or FILE swapped for another ledger, between runs. What was published since can then be published again, as it can if runs go on from two copies.
 - Bytes added at the end. They look like a write that a crash interrupted, and are ignored.
 - Wider damage that happens to keep the 32-bit checksum, about one time in four billion, or an edit that's made to keep it.
 
@@ -73,7 +81,11 @@ These rules hold within one run, whatever order things happen in. They're about 
 - That a run starts where the last one left off: that the ledger is accepted, and gives back the same registers, numbers of pages, scans (replaced ones too), results and statuses. The same goes for adding a scenario's new registers to it.
 - That a recount is a conflict without `--ledger` or on an absent FILE, which isn't created, and that a scenario's recounts reach the file all together or not at all, even in a stopped run.
 - The ledger's file: its locking, its syncing, noticing damage, keeping a batch whole, and not growing. So P7 to P9 are proved within a run, and only tested from one run to the next: on random series of runs with failing disks and power cuts, and through main with kills and overlapping runs. The same goes for the limit of W `unknown` registers, and the exit codes 3 and 5.
-- test/ledger.py runs the built program on a ledger of 2,000 registers of 300 pages, recounts them all, kills it, and denies it room. The times above were measured by hand.
+- Noticing a lost ledger (R20, P12): simulated runs lose theirs in each way, every 100 ms.
+- What the second try records (R21, P13): random runs have each call to the disk fail in turn, and the ledger is compared with the report. Others fail again, or lose power, soon after.
+- test/ledger.py runs the built program on a ledger of 2,000 registers of 300 pages, recounts them all, kills it, denies it room, and takes its ledger away.
+- test/failing_disk.py fails its system calls, and expects a single `ledger: ` line. It's skipped without strace. test/odd_files.py gives it terminals, pipes, sockets and devices as FILE.
+- slow/one_second.py times R16's second on 300,000 deliveries in several orders. It needs an idle machine, so it's run by hand.
 - Everything about time: deadlines, cancelling calls, hearing a stop before any more calls begin, and waking a free worker when there's work. So are the calls to the feed and the operator, and that each worker makes one call at a time. P4, P5 and P6 are tested on random scenarios in simulated time, as is that no call begins after a stop that comes while the program is stalled.
 - Whole runs, with their reports and exit codes, are compared with a plain model (src/model.tests) on events in random orders. So are series of runs that go on from each other, with and without recounts.
 - That each of a batch's deliveries is applied once, left to right, and that a failed or ended feed leaves the counts alone.
@@ -102,7 +114,7 @@ After a stop, the program still has to finish parsing the scenario and the ledge
 | checks, judging, schedule | The functions of P1, P2 and P3, and the ready queue |
 | register, intake | The state of one register and of the whole run, with no waiting, and most of the claims |
 | history | The entries that carry over, and the state that they add up to |
-| ledger | The file that holds those entries |
+| ledger | The file that holds those entries, and whether FILE still leads to it |
 | proofs/ | Lemmas |
 | runner | The tasks that make the calls, with their deadlines and cancels, and the one that records |
 | outside | The port through which every call goes |

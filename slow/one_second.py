@@ -1,6 +1,6 @@
 #!/usr/bin/env python3
-# Kills the built program, $PROGRAM, a second after README.md's limit of deliveries has arrived, and
-# expects the next run to have them all (R16). It needs a machine that's otherwise idle.
+# Kills the built program, $PROGRAM, at most a second after README.md's limit of deliveries arrives,
+# and expects the next run to have them all (R16). It needs a machine that's otherwise idle.
 #
 #     stet build && PROGRAM=$PWD/tmp/main slow/one_second.py
 import os
