@@ -1,7 +1,7 @@
 # Notes
 
 ## Open questions
-- Should a closed register's number of pages be allowed to rise? One whose PAGES was too low may well have been published short. But it would then be `published` with pages missing, against rule 1, or be published again, against rule 2. So we make it a conflict (R19), as we do for an `unknown` one. Giving it the number that it has is still fine.
+None.
 
 ## Rules that must always hold
 1. A register is published only when the feed has ended normally, every page is there, and every look and join of its current scans has passed, in whichever run.
