@@ -196,6 +196,107 @@ test "deliveries are accepted, repeated or refused" with scenarios {
   expect_report("", scenario, 0, report)
 }
 
+test "a register is held for the first reason that fits" with scenarios {
+  scenario = """
+    # the first reason that fits decides
+
+    batch  0  ok ash:1:a1 ash:2:a2   Yew:1:y1 elm:1:e1 elm:2:e2
+    look y1 0 reject
+    look a1 0 fail
+    look a1 0 fail
+    look a2 0 reject
+    join e2 e1 0 reject
+    register elm 2
+    register ash 2
+    register Yew 2
+    """
+  stdout = """
+    Yew: held missing 2
+      page 1 y1 reject 1
+      page 2 missing
+      join 1-2 waiting 0
+    ash: held rejected
+      page 1 a1 error 2
+      page 2 a2 reject 1
+      join 1-2 waiting 0
+    elm: published
+      page 1 e1 pass 1
+      page 2 e2 pass 1
+      join 1-2 pass 1
+    deliveries: accepted 5, repeated 0, refused 0
+
+    """
+  with_scenario(scenario, () => {
+    expect run_command("--tries 2 s.txt") == CommandResult { exit_code: 1, stdout }
+  })
+}
+
+test "a replacement redoes its rejected joins, and a batch resets the feed's failures"
+    with scenarios {
+  scenario = """
+    register oak 4
+    batch 0 fail
+    batch 0 ok oak:1:a oak:2:b oak:3:c oak:4:d
+    batch 0 fail
+    batch 400 ok oak:2:new
+    batch 0 fail
+    join a b 0 reject
+    join b c 0 reject
+    join c d 0 fail
+    join c d 0 pass
+    join c d 0 reject
+    """
+  report = """
+    oak: published
+      page 1 a pass 1
+      page 2 new pass 1
+      page 3 c pass 1
+      page 4 d pass 1
+      join 1-2 pass 1
+      join 2-3 pass 1
+      join 3-4 pass 2
+    deliveries: accepted 5, repeated 0, refused 0
+    """
+  expect_report("--tries 2", scenario, 0, report)
+}
+
+test "a stop hears out the publishes under way, and holds the other registers" with scenarios {
+  scenario = """
+    register ash 1
+    register bay 1
+    register cob 1
+    register elm 1
+    batch 0 ok ash:1:a1 bay:1:b1 cob:1:c1
+    batch 300 ok
+    publish ash 1500 ok
+    publish bay 1500 fail
+    stop 1000
+    """
+  report = """
+    ash: published
+      page 1 a1 pass 1
+    bay: failed
+      page 1 b1 pass 1
+    cob: held stopped
+      page 1 c1 pass 1
+    elm: held stopped
+      page 1 missing
+    deliveries: accepted 3, repeated 0, refused 0
+    """
+  expect_report("--workers 2", scenario, 4, report)
+}
+
+test "with no registers, every delivery is refused" with scenarios {
+  scenario = """
+    batch 0 ok ash:1:a1
+    batch 100 ok ash:1:a1 elm:0:e
+    """
+  report = """
+    deliveries: accepted 0, repeated 0, refused 3
+    """
+  expect_report("", scenario, 0, report)
+}
+
 test "a signal stops the run, and later ones are ignored" with scenarios {
   scenario = """
     register ash 1
@@ -411,6 +512,61 @@ test "closed registers outlast a stop and a lost feed" with scenarios {
       deliveries: accepted 1, repeated 0, refused 0
       """
     expect_next_report("--tries 1", scenario, 1, report)
+  })
+}
+
+test "a second stop line is malformed, and leaves no ledger behind" with scenarios {
+  scenario = """
+    # two stops
+    stop 500
+
+    register ash 1
+    stop 500
+    register ash 1
+
+    """
+  with_scenario("", () => expect_refusal(scenario, "malformed: line 5"))
+}
+
+test "a conflict leaves nothing, and a later run redoes a join's error but not its reject"
+    with scenarios {
+  with_scenario("", () => {
+    expect_refusal("register ash 3\nrecount fir 2\nrecount elm 2\n", "conflict: elm")
+
+    scenario = """
+      register ash 2
+      register elm 2
+      batch 0 ok ash:1:a1 ash:2:a2 elm:1:e1 elm:2:e2
+      join a1 a2 0 fail
+      join a1 a2 0 reject
+      join e1 e2 0 fail
+      join e1 e2 0 fail
+      """
+    var report = """
+      ash: held rejected
+        page 1 a1 pass 1
+        page 2 a2 pass 1
+        join 1-2 reject 2
+      elm: held error
+        page 1 e1 pass 1
+        page 2 e2 pass 1
+        join 1-2 error 2
+      deliveries: accepted 4, repeated 0, refused 0
+      """
+    expect_next_report("--tries 2", scenario, 1, report)
+
+    report = """
+      ash: held rejected
+        page 1 a1 pass 1
+        page 2 a2 pass 1
+        join 1-2 reject 2
+      elm: published
+        page 1 e1 pass 1
+        page 2 e2 pass 1
+        join 1-2 pass 1
+      deliveries: accepted 0, repeated 0, refused 0
+      """
+    expect_next_report("", "", 1, report)
   })
 }
 
