@@ -31,19 +31,39 @@ data Header { end: Size = header_size, checksum: u32 = 0 }
 
 fn Header.encode(self) -> List<u8> { concat([magic, u64(@end).be_bytes(), @checksum.be_bytes()]) }
 
-// What a run knows its ledger by. There are two headers from when a new one is written until it's
-// synced, since the file may then have either.
-pub type Mark { path: Path, identity: io.Stat, headers: List<Header> }
+// The headers that the file may have: the last that was synced, and any written since.
+type PossibleHeaders { last_synced: Header = Header {}, unsynced: List<Header> = [] }
+
+// They're in a port so that any task can confirm the ledger while another is waiting for a sync. A
+// program has only one ledger open at a time.
+shared port Headers = PossibleHeaders { synced, all, note_write, note_sync }
+
+default Headers = PossibleHeaders {}
+
+fn PossibleHeaders.synced(self) -> Header { @last_synced }
+
+fn PossibleHeaders.all(self) -> List<Header> { @unsynced + [@last_synced] }
+
+fn PossibleHeaders.note_write(edit self, header: Header) { @unsynced.push(header) }
+
+fn PossibleHeaders.note_sync(edit self, header: Header) {
+  @last_synced = header
+  @unsynced.clear()
+}
+
+// Where a run opened its ledger, and which file was there. It never changes.
+pub type Location { path: Path, identity: io.Stat }
 
 // Fails unless the path still leads to that ledger. This doesn't wait, or read the entries.
-pub fn Mark.confirm(self) fails Problem {
+pub fn Location.confirm(self) fails Problem {
   is_there = @is_there() catch error { fail Problem.disk(error) }
   if not is_there { fail Problem.lost }
 }
 
-fn Mark.is_there(self) -> Bool {
+fn Location.is_there(self) -> Bool {
   found = io.stat(@path) else return false
-  if not found.is_same_file(@identity) or @headers.any(it => it.end > found.size) { return false }
+  headers = Headers.all()
+  if not found.is_same_file(@identity) or headers.any(it => it.end > found.size) { return false }
 
   file = io.open(@path)
   start = file.read_exact(0, header_size) catch error {
@@ -52,7 +72,7 @@ fn Mark.is_there(self) -> Bool {
   }
 
   close_quietly(file)
-  @headers.any(it => start == it.encode())
+  headers.any(it => start == it.encode())
 }
 
 // No other run can open the file until this is closed.
@@ -61,8 +81,7 @@ pub unique type Ledger {
   // Syncs go through this handle, which only reads. One that writes would complain on standard
   // error if the file were removed during a sync.
   syncer: io.File,
-  pub readonly mark: Mark,
-  header: Header,
+  pub readonly location: Location,
   original: Header,           // as this run found it
   open_publishes: Int = 0,    // this run's `publishing` entries that no `unpublished` has undone
   has_changed: Bool = false,  // whether this run has recorded any other kind
@@ -116,13 +135,13 @@ fn open_and_read(path: Path) -> (Ledger, History) {
     fail e
   }
 
-  mark = Mark { path, identity, headers: [header] }
-  var book = Ledger { file, syncer, mark, header, original: header }
+  Headers.note_sync(header)
+  var book = Ledger { file, syncer, location: Location { path, identity }, original: header }
 
   // The last run may have ended before its header or the file's name reached the disk. This also
   // shows that the file can be written, and that the path still led to it for the syncer.
   {
-    book.write_header(header, _ => {})
+    book.write_header(header)
     io.sync_parent(path)
   } catch e {
     book.close()
@@ -167,9 +186,8 @@ fn read_history(file: io.File, header: Header) -> History {
 }
 
 // Returns once the entries would survive a loss of power. If it fails, the ledger has all of them
-// or none, and only `record_again` may follow. It tells `announce` of each change to its mark, so
-// that other tasks can look at the file meanwhile.
-pub fn Ledger.record(edit self, entries: [Entry], announce: fn(Mark)) fails Problem {
+// or none, and only `record_again` may follow.
+pub fn Ledger.record(edit self, entries: [Entry]) fails Problem {
   var open_publishes = @open_publishes, has_changed = @has_changed
   for entry in entries {
     match entry {
@@ -183,7 +201,7 @@ pub fn Ledger.record(edit self, entries: [Entry], announce: fn(Mark)) fails Prob
   // would keep growing the ledger.
   cancels_out = open_publishes == 0 and not has_changed
   {
-    if cancels_out { @write_header(@original, announce) } else { @append(entries, announce) }
+    if cancels_out { @write_header(@original) } else { @append(entries) }
     (@open_publishes, @has_changed) = (open_publishes, has_changed)
     if cancels_out { @cut_tail() }
   } catch io.Error(error) {
@@ -212,62 +230,59 @@ pub fn Ledger.record_again(edit self, entries: [Entry]) fails Problem {
 
   // The outcomes go first, in case there's only room for those.
   for group in [outcomes, work] {
-    if not group.is_empty() {
-      @record(group, _ => {})
-    }
+    if not group.is_empty() { @record(group) }
   }
 }
 
 fn Ledger.undo_failed_record(edit self) {
   // Once a sync has failed, so does every other through that handle.
-  @mark.confirm()
-  close_quietly(replace(edit @syncer, io.open(@mark.path)))
-  @write_header(@header, _ => {})
+  @location.confirm()
+  close_quietly(replace(edit @syncer, io.open(@location.path)))
+  @write_header(Headers.synced())
 }
 
-fn Ledger.append(edit self, entries: [Entry], announce: fn(Mark)) {
+fn Ledger.append(edit self, entries: [Entry]) {
   var added = List<u8>()
   for entry in entries { bytes.encode_to(entry, edit added) }
-  header = Header { end: @header.end + added.size, checksum: crc.crc32c(@header.checksum, added) }
+  Header { end, checksum } = Headers.synced()
 
   @cut_tail()
-  @mark.confirm()
-  @file.write_at(@header.end, added)
+  @location.confirm()
+  @file.write_at(end, added)
   @syncer.sync()
 
-  // A copy from just before has the same header, so the mark wouldn't show that it was put back.
-  if @file.read_exact(@header.end, added.size) != added { fail Problem.lost }
-  @write_header(header, announce)
+  // A copy from just before has the same header, so `confirm` wouldn't show that it was put back.
+  if @file.read_exact(end, added.size) != added { fail Problem.lost }
+  @write_header(Header { end: end + added.size, checksum: crc.crc32c(checksum, added) })
 }
 
-fn Ledger.write_header(edit self, header: Header, announce: fn(Mark)) {
-  @mark.confirm()
-  @mark.headers.push(header)
-  announce(@mark)
+fn Ledger.write_header(edit self, header: Header) {
+  @location.confirm()
+  Headers.note_write(header)
   @file.write_at(0, header.encode())
   @syncer.sync()
-  @header = header
-  @mark.headers = [header]
-  announce(@mark)
+  Headers.note_sync(header)
 }
 
 // Writing over what's past the end isn't enough, since a block whose sync failed can stay lost.
 fn Ledger.cut_tail(self) {
-  if @file.size() <= @header.end { return }
-  @mark.confirm()
-  @file.resize(@header.end)
+  end = Headers.synced().end
+  if @file.size() <= end { return }
+  @location.confirm()
+  @file.resize(end)
 }
 
 // Fails unless the path leads to all that has been recorded. It reads it all, so it's for a run's
 // end.
 pub fn Ledger.confirm_whole(self) fails Problem {
+  header = Headers.synced()
   var checksum: u32 = 0
-  @file.read_with(at: header_size, max_bytes: @header.end - header_size, piece => {
+  @file.read_with(at: header_size, max_bytes: header.end - header_size, piece => {
     checksum = crc.crc32c(checksum, piece)
   }) catch error {
     fail Problem.disk(error)
   }
 
-  if checksum != @header.checksum { fail Problem.lost }
-  @mark.confirm()
+  if checksum != header.checksum { fail Problem.lost }
+  @location.confirm()
 }

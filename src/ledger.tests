@@ -7,7 +7,7 @@ with Fs, Disk, FileInfo, FileControl = FakeDisk.new()
 fn run_recording(groups: [List<Entry>]) {
   var book = open("book").0
   for entries in groups {
-    book.record(entries, _ => {}) catch problem {
+    book.record(entries) catch problem {
       book.close()
       fail problem
     }
@@ -145,7 +145,7 @@ test "a second try records how a publish ended, even with no room for the other 
   var (book, _) = open("book")
   var failures = 0
   for entries in [List<Entry>.filled(1, :publishing("bay")), batch] {
-    book.record(entries, _ => {}) catch _ { failures += 1 }
+    book.record(entries) catch _ { failures += 1 }
   }
 
   book.record_again(batch + [outcome]) catch _ { failures += 1 }

@@ -9,7 +9,7 @@
 import sockets { SignalQueue }
 import tasks { Notify }
 import ./intake { AfterCall, Call, Intake }
-import ./ledger { Ledger, Mark, Problem }
+import ./ledger { Ledger, Location, Problem }
 import ./limits { Limits }
 import ./outside { CheckAnswer, Outside, PublishAnswer }
 
@@ -42,27 +42,22 @@ fn Heard.is_behind(self, now: MonotonicTime) -> Bool {
 
 fn Heard.catch_up_to(edit self, time: MonotonicTime) { @time = max(@time else time, time) }
 
-// What every task may know of the ledger, if there is one.
-type Recording { mark: Mark?, problem: Problem? = none }
+// Why recording has failed, if it has.
+type Trouble { problem: Problem? = none }
 
-shared port Recorder = Recording { mark_in_use, set_mark, failure, note_failure }
+shared port Recording = Trouble { failure, note_failure }
 
-fn Recording.mark_in_use(self) -> Mark? {
-  if @problem is none { @mark } else { none }
-}
-
-fn Recording.set_mark(edit self, take mark: Mark) { @mark = mark }
-
-fn Recording.failure(self) -> Problem? { @problem }
+fn Trouble.failure(self) -> Problem? { @problem }
 
 // The first problem is the one to report, unless the ledger turns out to be lost.
-fn Recording.note_failure(edit self, take problem: Problem) {
+fn Trouble.note_failure(edit self, take problem: Problem) {
   if @problem is none or problem is :lost { @problem = problem }
 }
 
 type Runner {
   deadline: Duration,
   signals: read SignalQueue,
+  ledger_location: Location?,
   changed: Notify,   // An item or an entry may be ready, or all work may be done.
   recorded: Notify,  // A publish may have no more to wait for.
   cancel_feed: Notify,
@@ -86,38 +81,39 @@ pub fn run(
   runner = Runner {
     deadline: Duration.from_ms(limits.deadline_ms),
     signals,
+    ledger_location: book?.location,
     changed: Notify.new(),
     recorded: Notify.new(),
     cancel_feed: Notify.new(),
     cancel_slot: List.filled_by(limits.workers, _ => Notify.new()),
   }
 
-  with Desk = take intake, Hearing = Heard {}, Recorder = Recording { mark: book?.mark } {
+  with Desk = take intake, Hearing = Heard {}, Recording = Trouble {} {
     _ = tasks.race(
       () => runner.work_and_record(edit book),
       () => runner.stop_after(wait_for_operator),
       () => runner.stop_after(() => signals.next() is not none),
     )
-    Ending { intake: Desk.hand_over(), ledger_problem: Recorder.failure() }
+    Ending { intake: Desk.hand_over(), ledger_problem: Recording.failure() }
   }
 }
 
 fn Runner.work_and_record(self, edit book: Ledger?) {
   edit open = book else return @work()
   _ = tasks.all(() => @record(edit open), () => @work())
-  finish_recording(edit open) catch problem { Recorder.note_failure(problem) }
+  finish_recording(edit open) catch problem { Recording.note_failure(problem) }
 }
 
 // Once all work is done, looks at the ledger a last time (R20), or tries once more (R21).
 fn finish_recording(edit book: Ledger) {
   // There's a second try exactly if the disk failed, and it's given all that's still unrecorded.
   claim Ledger.record_again.calls.size
-    == if Recorder.failure returned some(:disk(_)) { 1 } else { 0 }
+    == if Recording.failure returned some(:disk(_)) { 1 } else { 0 }
   claim before Ledger.record_again(_, entries) {
     last Desk.unrecorded_entries returned given and given == entries
   }
 
-  match Recorder.failure() {
+  match Recording.failure() {
     none => book.confirm_whole()
     some(:disk(_)) => book.record_again(Desk.unrecorded_entries())
     some(_) => {}
@@ -127,17 +123,17 @@ fn finish_recording(edit book: Ledger) {
 // Each turn records all the entries that came during the last.
 fn Runner.record(self, edit book: Ledger) {
   // Entries count as recorded only once the ledger has taken them.
-  claim before Ledger.record(_, entries, _) {
+  claim before Ledger.record(_, entries) {
     last Desk.unrecorded_entries returned given and given == entries
   }
 
   claim before Desk.mark_recorded(count) {
-    last Ledger.record(_, entries, _) returned _
+    last Ledger.record(_, entries) returned _
       and entries.size == count
       and Desk.mark_recorded.calls.size + 1 == Ledger.record.calls.size
   }
 
-  while Recorder.failure() is none {
+  while Recording.failure() is none {
     if not Desk.should_record() {
       if Desk.is_done() { return }
       wait_for(@changed)
@@ -145,9 +141,7 @@ fn Runner.record(self, edit book: Ledger) {
     }
 
     entries = Desk.unrecorded_entries()
-    book.record(entries, mark => Recorder.set_mark(mark)) catch problem {
-      return @stop_recording(problem)
-    }
+    book.record(entries) catch problem { return @stop_recording(problem) }
 
     Desk.mark_recorded(entries.size)
     @recorded.wake_all()
@@ -156,14 +150,15 @@ fn Runner.record(self, edit book: Ledger) {
 
 // A failure to record is a stop (R17).
 fn Runner.stop_recording(self, problem: Problem) {
-  Recorder.note_failure(problem)
+  Recording.note_failure(problem)
   @stop()
 }
 
 // Stops the run if FILE is no longer its ledger (R20).
 fn Runner.look_at_ledger(self) {
-  mark = Recorder.mark_in_use() else return
-  mark.confirm() catch problem { @stop_recording(problem) }
+  location = @ledger_location else return
+  if Recording.failure() is not none { return }
+  location.confirm() catch problem { @stop_recording(problem) }
 }
 
 fn wait_for(news: Notify) {
