@@ -27,6 +27,10 @@ pub fn Problem.reason(self) -> Text {
   }
 }
 
+fn on_disk<T>(work: fn() -> T fails Problem | io.Error) -> T fails Problem {
+  work() catch io.Error(error) { fail Problem.disk(error) }
+}
+
 data Header { end: Size = header_size, checksum: u32 = 0 }
 
 fn Header.encode(self) -> List<u8> { concat([magic, u64(@end).be_bytes(), @checksum.be_bytes()]) }
@@ -56,8 +60,7 @@ pub type Location { path: Path, identity: io.Stat }
 
 // Fails unless the path still leads to that ledger. This doesn't wait, or read the entries.
 pub fn Location.confirm(self) fails Problem {
-  is_there = @is_there() catch error { fail Problem.disk(error) }
-  if not is_there { fail Problem.lost }
+  if not on_disk(() => @is_there()) { fail Problem.lost }
 }
 
 fn Location.is_there(self) -> Bool {
@@ -82,9 +85,7 @@ pub unique type Ledger {
   // error if the file were removed during a sync.
   syncer: io.File,
   pub readonly location: Location,
-  original: Header,           // as this run found it
-  open_publishes: Int = 0,    // this run's `publishing` entries that no `unpublished` has undone
-  has_changed: Bool = false,  // whether this run has recorded any other kind
+  original: Header,  // as this run found it
 } must finish
 
 pub fn Ledger.close(take self) {
@@ -186,74 +187,50 @@ fn read_history(file: io.File, header: Header) -> History {
 }
 
 // Returns once the entries would survive a loss of power. If it fails, the ledger has all of them
-// or none, and only `record_again` may follow.
-pub fn Ledger.record(edit self, entries: [Entry]) fails Problem {
-  var open_publishes = @open_publishes, has_changed = @has_changed
-  for entry in entries {
-    match entry {
-      :publishing(_) => open_publishes += 1
-      :unpublished(_) => open_publishes -= 1
-      else => has_changed = true
-    }
-  }
-
-  // Entries that cancel out are dropped. Otherwise a register whose publishing fails in every run
-  // would keep growing the ledger.
-  cancels_out = open_publishes == 0 and not has_changed
-  {
-    if cancels_out { @write_header(@original) } else { @append(entries) }
-    (@open_publishes, @has_changed) = (open_publishes, has_changed)
-    if cancels_out { @cut_tail() }
-  } catch io.Error(error) {
-    fail Problem.disk(error)
-  }
-}
-
-// Tries once more after the disk has failed (R21). `entries` are those of any failed record and all
-// since, and no publish may be under way or waiting.
-pub fn Ledger.record_again(edit self, entries: [Entry]) fails Problem {
-  @undo_failed_record() catch io.Error(error) { fail Problem.disk(error) }
-
-  var outcomes = List<Entry>(), work = List<Entry>()
-  for entry in entries {
-    match entry {
-      // A publish that the ledger doesn't show never began, so it needs neither of its entries. Nor
-      // do any if the failure came just after they had cancelled out.
-      :publishing(_) => {}
-      :published(name) | :unpublished(name) => if @open_publishes > 0
-          and not entries.has(:publishing(name)) {
-        outcomes.push(entry)
-      }
-      else => work.push(entry)
-    }
-  }
-
-  // The outcomes go first, in case there's only room for those.
-  for group in [outcomes, work] {
-    if not group.is_empty() { @record(group) }
-  }
-}
-
-fn Ledger.undo_failed_record(edit self) {
-  // Once a sync has failed, so does every other through that handle.
-  @location.confirm()
-  close_quietly(replace(edit @syncer, io.open(@location.path)))
-  @write_header(Headers.synced())
-}
-
-fn Ledger.append(edit self, entries: [Entry]) {
+// or none.
+pub fn Ledger.append(edit self, entries: [Entry]) fails Problem {
   var added = List<u8>()
   for entry in entries { bytes.encode_to(entry, edit added) }
   Header { end, checksum } = Headers.synced()
 
   @cut_tail()
+  on_disk(() => {
+    @write_entries(end, added)
+    @write_header(Header { end: end + added.size, checksum: crc.crc32c(checksum, added) })
+  })
+}
+
+// Drops all that this run has appended, at once. Their bytes stay until `cut_tail`.
+pub fn Ledger.roll_back(edit self) fails Problem { on_disk(() => @write_header(@original)) }
+
+// Removes what's past the end. Writing over it isn't enough, since a block whose sync failed can
+// stay lost.
+pub fn Ledger.cut_tail(edit self) fails Problem {
+  end = Headers.synced().end
+  on_disk(() => {
+    if @file.size() <= end { return }
+    @location.confirm()
+    @file.resize(end)
+  })
+}
+
+// Undoes a change that failed. No other change may follow a failure until this has succeeded.
+pub fn Ledger.recover(edit self) fails Problem {
+  on_disk(() => {
+    // Once a sync has failed, so does every other through that handle.
+    @location.confirm()
+    close_quietly(replace(edit @syncer, io.open(@location.path)))
+    @write_header(Headers.synced())
+  })
+}
+
+fn Ledger.write_entries(edit self, at: Size, encoded: [u8]) {
   @location.confirm()
-  @file.write_at(end, added)
+  @file.write_at(at, encoded)
   @syncer.sync()
 
   // A copy from just before has the same header, so `confirm` wouldn't show that it was put back.
-  if @file.read_exact(end, added.size) != added { fail Problem.lost }
-  @write_header(Header { end: end + added.size, checksum: crc.crc32c(checksum, added) })
+  if @file.read_exact(at, encoded.size) != encoded { fail Problem.lost }
 }
 
 fn Ledger.write_header(edit self, header: Header) {
@@ -264,24 +241,14 @@ fn Ledger.write_header(edit self, header: Header) {
   Headers.note_sync(header)
 }
 
-// Writing over what's past the end isn't enough, since a block whose sync failed can stay lost.
-fn Ledger.cut_tail(self) {
-  end = Headers.synced().end
-  if @file.size() <= end { return }
-  @location.confirm()
-  @file.resize(end)
-}
-
 // Fails unless the path leads to all that has been recorded. It reads it all, so it's for a run's
 // end.
 pub fn Ledger.confirm_whole(self) fails Problem {
   header = Headers.synced()
   var checksum: u32 = 0
-  @file.read_with(at: header_size, max_bytes: header.end - header_size, piece => {
+  on_disk(() => @file.read_with(at: header_size, max_bytes: header.end - header_size, piece => {
     checksum = crc.crc32c(checksum, piece)
-  }) catch error {
-    fail Problem.disk(error)
-  }
+  }))
 
   if checksum != header.checksum { fail Problem.lost }
   @location.confirm()

@@ -1,13 +1,14 @@
 import codec
 import system { FakeDisk }
+import ./recorder { Recorder }
 
 with Fs, Disk, FileInfo, FileControl = FakeDisk.new()
 
 // One run on the ledger "book", which records each group of entries in turn.
 fn run_recording(groups: [List<Entry>]) {
-  var book = open("book").0
+  var book = open("book").0, recorder = Recorder.new()
   for entries in groups {
-    book.record(entries) catch problem {
+    recorder.record(edit book, entries) catch problem {
       book.close()
       fail problem
     }
@@ -143,12 +144,12 @@ test "a second try records how a publish ended, even with no room for the other 
   batch = List.filled_by(100, i => Entry.accepted("ash", 2, "scan{i}"))
   Fs.max_file_size = io.read("book").size + 100
   var (book, _) = open("book")
-  var failures = 0
+  var recorder = Recorder.new(), failures = 0
   for entries in [List<Entry>.filled(1, :publishing("bay")), batch] {
-    book.record(entries) catch _ { failures += 1 }
+    recorder.record(edit book, entries) catch _ { failures += 1 }
   }
 
-  book.record_again(batch + [outcome]) catch _ { failures += 1 }
+  recorder.record_again(edit book, batch + [outcome]) catch _ { failures += 1 }
   book.close()
   expect failures == 2 and scans_in_book().size == 3
   expect history_in_book().closed.get("bay")

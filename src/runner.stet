@@ -12,6 +12,7 @@ import ./intake { AfterCall, Call, Intake }
 import ./ledger { Ledger, Location, Problem }
 import ./limits { Limits }
 import ./outside { CheckAnswer, Outside, PublishAnswer }
+import ./recorder { Recorder }
 
 shared port Desk = Intake {
   is_done,
@@ -100,37 +101,38 @@ pub fn run(
 
 fn Runner.work_and_record(self, edit book: Ledger?) {
   edit open = book else return @work()
-  _ = tasks.all(() => @record(edit open), () => @work())
-  finish_recording(edit open) catch problem { Recording.note_failure(problem) }
+  var recorder = Recorder.new()
+  _ = tasks.all(() => @record(edit recorder, edit open), () => @work())
+  finish_recording(edit recorder, edit open) catch problem { Recording.note_failure(problem) }
 }
 
 // Once all work is done, looks at the ledger a last time (R20), or tries once more (R21).
-fn finish_recording(edit book: Ledger) {
+fn finish_recording(edit recorder: Recorder, edit book: Ledger) {
   // There's a second try exactly if the disk failed, and it's given all that's still unrecorded.
-  claim Ledger.record_again.calls.size
+  claim Recorder.record_again.calls.size
     == if Recording.failure returned some(:disk(_)) { 1 } else { 0 }
-  claim before Ledger.record_again(_, entries) {
+  claim before Recorder.record_again(_, _, entries) {
     last Desk.unrecorded_entries returned given and given == entries
   }
 
   match Recording.failure() {
     none => book.confirm_whole()
-    some(:disk(_)) => book.record_again(Desk.unrecorded_entries())
+    some(:disk(_)) => recorder.record_again(edit book, Desk.unrecorded_entries())
     some(_) => {}
   }
 }
 
 // Each turn records all the entries that came during the last.
-fn Runner.record(self, edit book: Ledger) {
+fn Runner.record(self, edit recorder: Recorder, edit book: Ledger) {
   // Entries count as recorded only once the ledger has taken them.
-  claim before Ledger.record(_, entries) {
+  claim before Recorder.record(_, _, entries) {
     last Desk.unrecorded_entries returned given and given == entries
   }
 
   claim before Desk.mark_recorded(count) {
-    last Ledger.record(_, entries) returned _
+    last Recorder.record(_, _, entries) returned _
       and entries.size == count
-      and Desk.mark_recorded.calls.size + 1 == Ledger.record.calls.size
+      and Desk.mark_recorded.calls.size + 1 == Recorder.record.calls.size
   }
 
   while Recording.failure() is none {
@@ -141,7 +143,7 @@ fn Runner.record(self, edit book: Ledger) {
     }
 
     entries = Desk.unrecorded_entries()
-    book.record(entries) catch problem { return @stop_recording(problem) }
+    recorder.record(edit book, entries) catch problem { return @stop_recording(problem) }
 
     Desk.mark_recorded(entries.size)
     @recorded.wake_all()
