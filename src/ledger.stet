@@ -27,7 +27,7 @@ pub fn Problem.reason(self) -> Text {
   }
 }
 
-fn on_disk<T>(work: fn() -> T fails Problem | io.Error) -> T fails Problem {
+fn on_disk<T: Any>(work: fn() -> T fails Problem | io.Error) -> T fails Problem {
   work() catch io.Error(error) { fail Problem.disk(error) }
 }
 
@@ -58,26 +58,6 @@ fn PossibleHeaders.note_sync(edit self, header: Header) {
 // Where a run opened its ledger, and which file was there. It never changes.
 pub type Location { path: Path, identity: io.Stat }
 
-// Fails unless the path still leads to that ledger. This doesn't wait, or read the entries.
-pub fn Location.confirm(self) fails Problem {
-  if not on_disk(() => @is_there()) { fail Problem.lost }
-}
-
-fn Location.is_there(self) -> Bool {
-  found = io.stat(@path) else return false
-  headers = Headers.all()
-  if not found.is_same_file(@identity) or headers.any(it => it.end > found.size) { return false }
-
-  file = io.open(@path)
-  start = file.read_exact(0, header_size) catch error {
-    close_quietly(file)
-    fail error
-  }
-
-  close_quietly(file)
-  headers.any(it => start == it.encode())
-}
-
 // No other run can open the file until this is closed.
 pub unique type Ledger {
   file: io.File,
@@ -100,66 +80,75 @@ fn close_quietly(take file: io.File) {
   file.close() catch _ {}
 }
 
+// Opening
+
 // Creates the ledger if it's absent, and otherwise changes none of its bytes.
 pub fn open(path: Path) -> (Ledger, History) fails Problem {
-  open_and_read(path) catch io.Error(error) { fail problem_of(error) }
+  while_opening(() => {
+    create_if_absent(path)
+    var (book, history) = load(path)
+    book.make_durable() catch e {
+      book.close()
+      fail e
+    }
+
+    (book, history)
+  })
 }
 
 type Abandoned {}
 
 // Whether `open` would create the ledger. It creates none itself, but fails if none could be.
 pub fn would_create(path: Path) -> Bool fails Problem {
-  {
+  while_opening(() => {
     if io.exists(path) { return false }
 
     // An abandoned save makes a helper file beside the path, and removes it again.
     io.save_with(path, _ => fail Abandoned {}) catch Abandoned(_) {}
     true
-  } catch error {
-    fail problem_of(error)
-  }
+  })
 }
 
-fn problem_of(error: io.Error) -> Problem {
-  if error.reason is :busy { :in_use } else { :disk(error) }
+// Until a run has the lock, a busy file means that another run has it.
+fn while_opening<T: Any>(work: fn() -> T fails Problem | io.Error) -> T fails Problem {
+  on_disk(() => work() catch io.Error { reason: :busy, .. } { fail Problem.in_use })
 }
 
-fn open_and_read(path: Path) -> (Ledger, History) {
-  // A new file appears whole, and none is ever replaced, so all runs lock the same one.
-  if not io.exists(path) {
-    io.save_new(path, Header {}.encode(), wait: 0s) catch io.Error { reason: :exists, .. } {}
-  }
+// A new file appears whole, and none is ever replaced, so all runs lock the same one.
+fn create_if_absent(path: Path) {
+  if io.exists(path) { return }
+  io.save_new(path, Header {}.encode(), wait: 0s) catch io.Error { reason: :exists, .. } {}
+}
 
+// Takes the file for this run and reads it, without writing to it.
+fn load(path: Path) -> (Ledger, History) {
   file = io.open_to_write(path, create: false)
-  (identity, header, history, syncer) = lock_and_read(file, path) catch e {
+  {
+    location = Location { path, identity: identify(file) }
+    file.lock(wait: 0s)
+    original = read_header(file)
+    history = read_history(file, original)
+    syncer = io.open(path)
+    Headers.note_sync(original)
+    (Ledger { file, syncer, location, original }, history)
+  } catch e {
     close_quietly(file)
     fail e
   }
-
-  Headers.note_sync(header)
-  var book = Ledger { file, syncer, location: Location { path, identity }, original: header }
-
-  // The last run may have ended before its header or the file's name reached the disk. This also
-  // shows that the file can be written, and that the path still led to it for the syncer.
-  {
-    book.write_header(header)
-    io.sync_parent(path)
-  } catch e {
-    book.close()
-    fail e
-  }
-
-  (book, history)
 }
 
-fn lock_and_read(file: io.File, path: Path) -> (io.Stat, Header, History, io.File) {
-  // Reading a pipe or a terminal could wait forever.
+// The last run may have ended before its header or the file's name reached the disk. This also
+// shows that the file can be written, and that the path still led to it for the syncer.
+fn Ledger.make_durable(edit self) {
+  @write_header(@original)
+  io.sync_parent(@location.path)
+}
+
+// Refuses all but an ordinary file, since reading a pipe or a terminal could wait forever.
+fn identify(file: io.File) -> io.Stat {
   identity = file.stat()
   if identity.kind is not :file { fail Problem.not_a_ledger }
-
-  file.lock(wait: 0s)
-  header = read_header(file)
-  (identity, header, read_history(file, header), io.open(path))
+  identity
 }
 
 fn read_header(file: io.File) -> Header {
@@ -185,6 +174,8 @@ fn read_history(file: io.File, header: Header) -> History {
 
   history
 }
+
+// Writing
 
 // Returns once the entries would survive a loss of power. If it fails, the ledger has all of them
 // or none.
@@ -239,6 +230,28 @@ fn Ledger.write_header(edit self, header: Header) {
   @file.write_at(0, header.encode())
   @syncer.sync()
   Headers.note_sync(header)
+}
+
+// Confirming that the file is still this run's ledger (R20)
+
+// Fails unless the path still leads to that ledger. This doesn't wait, or read the entries.
+pub fn Location.confirm(self) fails Problem {
+  if not on_disk(() => @is_there()) { fail Problem.lost }
+}
+
+fn Location.is_there(self) -> Bool {
+  found = io.stat(@path) else return false
+  headers = Headers.all()
+  if not found.is_same_file(@identity) or headers.any(it => it.end > found.size) { return false }
+
+  file = io.open(@path)
+  start = file.read_exact(0, header_size) catch error {
+    close_quietly(file)
+    fail error
+  }
+
+  close_quietly(file)
+  headers.any(it => start == it.encode())
 }
 
 // Fails unless the path leads to all that has been recorded. It reads it all, so it's for a run's
