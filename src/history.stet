@@ -1,11 +1,11 @@
 // What earlier runs have left for this one (R14, R15), and the entries that a ledger tells it by.
 import bytes { Bytes }
+import ./call { Call, answer_behind, call_about }
 import ./checks { CheckId, includes }
-import ./intake { Call, Place, Status, answer_behind, call_about }
 import ./judging { Events }
 import ./limits { Page }
 import ./outside { CheckAnswer }
-import ./register { Register }
+import ./register { Place, Register, Status }
 
 // One change that carries over.
 pub type Entry =

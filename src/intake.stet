@@ -2,18 +2,14 @@
 // runner makes the calls, and reports how each one ended.
 part proofs/intake
 
+import ./call { Call, answer_behind, call_about }
 import ./checks { Check, CheckId, State, includes, is_within }
 import ./history { Entry, History }
-import ./judging { Events, Hold, Verdict }
+import ./judging { Events, Verdict }
 import ./limits { Limits, Page }
 import ./outside { CheckAnswer, Delivery, FeedAnswer, PublishAnswer }
-import ./register { Register }
+import ./register { Place, Register, Status }
 import ./schedule { Item, Queue, goes_before }
-
-// A call that takes up a slot.
-pub type Call = look(scan: Text) | join(first: Text, second: Text) | publish(name: Text)
-
-pub type Status = published | failed | unknown | held(Hold)
 
 // What a slot does once its call has ended.
 pub type AfterCall = retry | done
@@ -35,8 +31,6 @@ spec fn Slot.item(self) -> Item? {
 pub data Counts { accepted: Int = 0, repeated: Int = 0, refused: Int = 0 }
 
 spec fn Counts.total(self) -> Int { @accepted + @repeated + @refused }
-
-pub data Place { name: Text, page: Page }
 
 pub type Intake {
   pub readonly registers: Map<Text, Register>,
@@ -232,25 +226,6 @@ spec fn Intake.has_added(self, entry: Entry, before: Intake) -> Bool {
     @unrecorded == before.unrecorded + [entry]
   } else {
     @unrecorded == before.unrecorded
-  }
-}
-
-// The call that checks these scans, or none if one is missing.
-pub spec fn call_about(scans: Map<Page, Text>, id: CheckId) -> Call? {
-  first = try scans.get(id.page)
-  match id.kind {
-    :look => :look(first)
-    :join => :join(first, try scans.get(id.page + 1))
-  }
-}
-
-// The answer that leaves a check in this state (R7).
-pub spec fn answer_behind(state: State) -> CheckAnswer? {
-  match state {
-    :pass => :pass
-    :reject => :reject
-    :error => :failed
-    :waiting | :running | :cancelled => none
   }
 }
 

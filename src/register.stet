@@ -1,7 +1,13 @@
 // One register's current scans and their checks.
 import ./checks { Check, CheckId, State, includes, invalidate, is_within }
-import ./judging { Events, Verdict, has_passed }
+import ./judging { Events, Hold, Verdict, has_passed }
 import ./limits { Page }
+
+// How a run leaves a register.
+pub type Status = published | failed | unknown | held(Hold)
+
+// One page of the named register.
+pub data Place { name: Text, page: Page }
 
 // A register only stores the pages and checks that something has happened to.
 pub type Register {

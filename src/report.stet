@@ -1,7 +1,7 @@
 // The report on a run whose work is all done.
 import ./checks { CheckId }
-import ./intake { Intake, Status }
-import ./register { Register }
+import ./intake { Intake }
+import ./register { Register, Status }
 
 // Passes the report to `add` a register at a time, since it can be far larger than the scenario.
 pub fn write<E>(intake: Intake, add: fn([u8]) fails E) {

@@ -8,7 +8,8 @@
 // before a task asks what to do, it calls `hear_stop`.
 import sockets { SignalQueue }
 import tasks { Notify }
-import ./intake { AfterCall, Call, Intake }
+import ./call { Call }
+import ./intake { AfterCall, Intake }
 import ./ledger { Ledger, Location, Problem }
 import ./limits { Limits }
 import ./outside { CheckAnswer, Outside, PublishAnswer }
