@@ -2,6 +2,7 @@
 // runner makes the calls, and reports how each one ended.
 part proofs/intake
 
+import ./backlog { Backlog }
 import ./call { Call, answer_behind, call_about }
 import ./checks { Check, CheckId, State, includes, is_within }
 import ./history { Entry, History }
@@ -45,8 +46,7 @@ pub type Intake {
   // where each scan was accepted, even if it's since been replaced
   places: Map<Text, Place> = Map(),
   feed_failures: Int = 0,  // in a row
-  has_ledger: Bool = false,
-  unrecorded: List<Entry> = [],  // what the ledger has yet to be told, in order
+  backlog: Backlog = Backlog {},
   // For the proofs alone: the call that each slot was last given, and each check call that has
   // ended, in any run, with its answer.
   given: ProofOnly<SpecMap<Int, Call>> = proof_only(SpecMap<Int, Call>()),
@@ -184,8 +184,8 @@ pub type Intake {
 
   // No entry is dropped or changed until it has been recorded.
   claim every method except [hand_over, mark_recorded] {
-    @has_ledger == old @has_ledger
-      and every at, entry in old @unrecorded { @unrecorded.get(at) == entry }
+    @backlog.has_ledger == old @backlog.has_ledger
+      and every at, entry in old @backlog.entries { @backlog.entries.get(at) == entry }
   }
 
   claim every method except [
@@ -197,7 +197,7 @@ pub type Intake {
     finish_check,
     begin_publish,
     finish_publish,
-  ] { @unrecorded == old @unrecorded }
+  ] { @backlog.entries == old @backlog.entries }
 
 // Whether the queue and the statuses show this verdict on the named register.
 spec fn is_recorded(
@@ -222,10 +222,10 @@ spec fn Intake.has_same_registers_but(self, name: Str, before: Intake) -> Bool {
 
 // Whether just this entry was added for the ledger, if there is one.
 spec fn Intake.has_added(self, entry: Entry, before: Intake) -> Bool {
-  if @has_ledger {
-    @unrecorded == before.unrecorded + [entry]
+  if @backlog.has_ledger {
+    @backlog.entries == before.backlog.entries + [entry]
   } else {
-    @unrecorded == before.unrecorded
+    @backlog.entries == before.backlog.entries
   }
 }
 
@@ -248,7 +248,7 @@ pub fn Intake.resume(
   take unrecorded: List<Entry>,
   limits: Limits,
 ) -> Intake {
-  claim result.has_ledger and result.unrecorded == old unrecorded
+  claim result.backlog.has_ledger and result.backlog.entries == old unrecorded
   claim identical(result.registers, old history.registers)
   claim identical(result.places, old history.places)
   claim identical(result.closed, old history.closed)
@@ -264,8 +264,7 @@ pub fn Intake.resume(
     ready,
     closed: history.closed,
     places: history.places,
-    has_ledger: true,
-    unrecorded,
+    backlog: Backlog { has_ledger: true, entries: unrecorded },
     heard: history.heard,
   }
 }
@@ -345,21 +344,22 @@ pub fn Intake.hand_over(edit self) -> Intake { replace(edit self, Intake.new(Map
 // A publish that the ledger already shows goes first. Otherwise a failure to record would stop it,
 // and leave it `unknown` though it was never called.
 pub fn Intake.should_record(self) -> Bool {
-  not @unrecorded.is_empty() and @slots.all(slot => {
+  not @backlog.entries.is_empty() and @slots.all(slot => {
     name = @unbegun_publish(slot) else return true
-    @unrecorded.has(:publishing(name))
+    @backlog.entries.has(:publishing(name))
   })
 }
 
 // These never end partway through a batch, which is applied in one call (R16).
-pub fn Intake.unrecorded_entries(self) -> List<Entry> { @unrecorded }
+pub fn Intake.unrecorded_entries(self) -> List<Entry> { @backlog.entries }
 
 // Takes the news that the first `count` of those are safe in the ledger.
 pub fn Intake.mark_recorded(edit self, count: Size) {
-  require count <= @unrecorded.size
-  claim @unrecorded == (old @unrecorded)[count..] and @has_ledger == old @has_ledger
+  require count <= @backlog.entries.size
+  claim @backlog.entries == (old @backlog.entries)[count..]
+    and @backlog.has_ledger == old @backlog.has_ledger
 
-  @unrecorded.remove_range(0, count)
+  @backlog.entries.remove_range(0, count)
 }
 
 // The feed
@@ -491,9 +491,7 @@ fn Intake.deliver(edit self, delivery: Delivery) {
   @counts.accepted += 1
   @places[delivery.scan] = place
   @put_scan(place.name, place.page, delivery.scan)
-  if @has_ledger {
-    @unrecorded.push(:accepted(place.name, place.page, delivery.scan))
-  }
+  @backlog.add(:accepted(place.name, place.page, delivery.scan))
 }
 
 // Returns none if there's no such register or page.
@@ -618,7 +616,7 @@ pub fn Intake.start_call(edit self, slot: Int) -> Call? {
   claim if result is some(:publish(name)) {
     @has_added(:publishing(name), old self)
   } else {
-    @unrecorded == old @unrecorded
+    @backlog.entries == old @backlog.entries
   }
 
   // After a stop, nothing starts (R11).
@@ -639,7 +637,7 @@ pub fn Intake.start_call(edit self, slot: Int) -> Call? {
     :publish(name) => {
       @slots[slot] = :publishing(name)
       @publish_calls[name] = 0
-      if @has_ledger { @unrecorded.push(:publishing(name)) }
+      @backlog.add(:publishing(name))
       :publish(name)
     }
   }
@@ -680,7 +678,7 @@ pub fn Intake.finish_check(edit self, slot: Int, answer: CheckAnswer) -> AfterCa
     @registers.get(name) is some(register)
       and @has_added(:checked(name, id, answer is :pass, register.check(id).calls), old self)
   } else {
-    @unrecorded == old @unrecorded
+    @backlog.entries == old @backlog.entries
   }
 
   // A late answer changes nothing, not even a count of calls.
@@ -708,8 +706,8 @@ pub fn Intake.finish_check(edit self, slot: Int, answer: CheckAnswer) -> AfterCa
 
   @slots[slot] = :free
   register.settle(id, final_state(answer))
-  if @has_ledger and answer is not :failed {
-    @unrecorded.push(:checked(name, id, answer is :pass, register.check(id).calls))
+  if answer is not :failed {
+    @backlog.add(:checked(name, id, answer is :pass, register.check(id).calls))
   }
 
   queue_ready_checks(edit @ready, name, register, id.page)
@@ -753,7 +751,8 @@ pub fn Intake.begin_publish(edit self, slot: Int) -> Clearance {
   claim (old @slots)[slot] is :publishing(name)
     and (old @publish_calls).get(name) == 0
     and (result is :withdrawn) == @events.stopped
-    and (result is :call_now) == (not @events.stopped and not @unrecorded.has(:publishing(name)))
+    and (result is :call_now)
+      == (not @events.stopped and not @backlog.entries.has(:publishing(name)))
     and (result is not :call_now or @publish_calls.get(name) == 1)
   claim @slots
     == if result is :withdrawn { (old @slots).with_item_at(slot, :free) } else { old @slots }
@@ -761,7 +760,7 @@ pub fn Intake.begin_publish(edit self, slot: Int) -> Clearance {
   claim if result is :withdrawn {
     (old @slots)[slot] is :publishing(name) and @has_added(:unpublished(name), old self)
   } else {
-    @unrecorded == old @unrecorded
+    @backlog.entries == old @backlog.entries
   }
 
   name = @unbegun_publish(@slots[slot]) else panic("the slot was just given a publish")
@@ -769,11 +768,11 @@ pub fn Intake.begin_publish(edit self, slot: Int) -> Clearance {
     _ = @publish_calls.swap_remove(name)
     @slots[slot] = :free
     @statuses[name] = :held(:stopped)
-    if @has_ledger { @unrecorded.push(:unpublished(name)) }
+    @backlog.add(:unpublished(name))
     return :withdrawn
   }
 
-  if @unrecorded.has(:publishing(name)) { return :wait_for_ledger }
+  if @backlog.entries.has(:publishing(name)) { return :wait_for_ledger }
   @publish_calls[name] = 1
   :call_now
 }
@@ -799,7 +798,7 @@ pub fn Intake.finish_publish(edit self, slot: Int, answer: PublishAnswer?) -> Af
     } else if answer == :failed and result is :done {
       @has_added(:unpublished(name), old self)
     } else {
-      @unrecorded == old @unrecorded
+      @backlog.entries == old @backlog.entries
     }
 
   :publishing(name) = copy @slots[slot] else panic("a publish call is never abandoned")
@@ -814,8 +813,8 @@ pub fn Intake.finish_publish(edit self, slot: Int, answer: PublishAnswer?) -> Af
   @statuses[name] = status
 
   // Without one of these, the ledger has it as `unknown`.
-  if @has_ledger and status is :published { @unrecorded.push(:published(name)) }
-  if @has_ledger and status is :failed { @unrecorded.push(:unpublished(name)) }
+  if status is :published { @backlog.add(:published(name)) }
+  if status is :failed { @backlog.add(:unpublished(name)) }
   :done
 }
 
