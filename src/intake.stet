@@ -9,6 +9,7 @@ import ./history { Entry, History }
 import ./judging { Events, Verdict }
 import ./limits { Limits, Page }
 import ./outside { CheckAnswer, Delivery, FeedAnswer, PublishAnswer }
+import ./ready_checks
 import ./register { Place, Register, Status }
 import ./schedule { Item, Queue, goes_before }
 
@@ -255,7 +256,7 @@ pub fn Intake.resume(
   claim result.counts == Counts {} and result.feed_failures == 0 and result.publish_calls.is_empty()
   claim result.is_reading_feed() and result.limits == limits
 
-  ready = ready_checks(history.registers)
+  ready = ready_checks.queue_for_all_registers(history.registers)
   Intake {
     registers: history.registers,
     statuses: history.closed,
@@ -266,52 +267,6 @@ pub fn Intake.resume(
     places: history.places,
     backlog: Backlog { has_ledger: true, entries: unrecorded },
     heard: history.heard,
-  }
-}
-
-fn ready_checks(registers: Map<Text, Register>) -> Queue {
-  claim every item: Item {
-    result.has(item)
-      == (item is :check(name, id) and registers.get(name) is some(found) and found.may_begin(id))
-  }
-
-  var ready = Queue.new()
-  for name, register in registers {
-    invariant every item: Item {
-      ready.has(item)
-        == (item is :check(owner, id)
-          and not _rest.has(owner)
-          and registers.get(owner) is some(found)
-          and found.may_begin(id))
-    }
-
-    queue_register(edit ready, name, register)
-  }
-
-  ready
-}
-
-fn queue_register(edit ready: Queue, name: Str, register: Register) {
-  claim every item: Item {
-    ready.has(item)
-      == ((old ready).has(item)
-        or (item is :check(owner, id) and owner == name and register.may_begin(id)))
-  }
-
-  for page, _ in register.scans {
-    invariant every item: Item {
-      ready.has(item)
-        == ((old ready).has(item)
-          or (item is :check(owner, id)
-            and owner == name
-            and register.may_begin(id)
-            and not _rest.has(id.page)))
-    }
-
-    look = CheckId { kind: :look, page }
-    join = CheckId { kind: :join, page }
-    if register.is_ready(look) { ready.add(:check(name, look)) }
-    if page < register.pages and register.is_ready(join) { ready.add(:check(name, join)) }
   }
 }
 
@@ -529,7 +484,7 @@ fn Intake.put_scan(edit self, name: Str, page: Page, scan: Str) {
   edit register = register_in(edit @registers, name)
   withdraw(edit @ready, edit @slots, name, register.checks_of(page))
   register.put_scan(page, scan)
-  queue_ready_checks(edit @ready, name, register, page)
+  ready_checks.queue_for_page(edit @ready, name, register, page)
 }
 
 // Takes these checks of the named register out of the queue, and abandons their calls.
@@ -551,23 +506,7 @@ fn withdraw(edit ready: Queue, edit slots: [Slot], name: Str, ids: [CheckId]) {
   }
 }
 
-// Queues those of the page's checks that may begin.
-fn queue_ready_checks(edit ready: Queue, name: Str, register: Register, page: Page) {
-  claim every item: Item {
-    ready.has(item)
-      == ((old ready).has(item)
-        or (item is :check(owner, id)
-          and owner == name
-          and includes(id.kind, id.page, page)
-          and register.may_begin(id)))
-  }
-
-  for id in register.checks_of(page) {
-    if register.is_ready(id) { ready.add(:check(name, id)) }
-  }
-}
-
-// This and the two above take just the fields that they need, since they're called partway through
+// This and the one above take just the fields that they need, since they're called partway through
 // a change, when Intake's claims don't hold.
 fn register_in(registers: Map<Text, Register>, name: Str) -> edit Register {
   registers.get(name) else panic("work is only done for a declared register")
@@ -710,7 +649,7 @@ pub fn Intake.finish_check(edit self, slot: Int, answer: CheckAnswer) -> AfterCa
     @backlog.add(:checked(name, id, answer is :pass, register.check(id).calls))
   }
 
-  queue_ready_checks(edit @ready, name, register, id.page)
+  ready_checks.queue_for_page(edit @ready, name, register, id.page)
   prove is_settled(name, @ready, @slots) == not register.is_busy()
   if not @events.is_feed_open() and is_settled(name, @ready, @slots) {
     proof register.settles_to_a_verdict(@events)
