@@ -358,32 +358,7 @@ pub fn Intake.finish_feed_call(edit self, answer: FeedAnswer) {
   }
 
   if not @events.is_feed_open() {
-    for name, register in @registers {
-      invariant every other, status in @closed {
-        @statuses.get(other) == status and not @ready.has(:publish(other))
-      }
-
-      invariant every other: Text {
-        @closed.has(other)
-          or is_recorded(
-            if @registers.get(other) is some(judged) and not _rest.has(other) {
-              judged.standing(@events)
-            } else {
-              :too_early
-            },
-            other,
-            @ready,
-            @statuses,
-          )
-      }
-
-      if @closed.has(name) { continue }
-      prove is_settled(name, @ready, @slots) == not register.is_busy()
-      if is_settled(name, @ready, @slots) {
-        proof register.settles_to_a_verdict(@events)
-        record(register.judge(@events), name, edit @ready, edit @statuses)
-      }
-    }
+    judge_settled_registers(@registers, @closed, @slots, @events, edit @ready, edit @statuses)
   }
 }
 
@@ -666,6 +641,43 @@ table final_state(last_answer: CheckAnswer) -> State {
 }
 
 // Judging and publishing
+
+// When the feed ends or is lost, judges each open register that has no check to wait for (R9).
+fn judge_settled_registers(
+  registers: Map<Text, Register>,
+  closed: Map<Text, Status>,
+  slots: [Slot],
+  events: Events,
+  edit ready: Queue,
+  edit statuses: Map<Text, Status>,
+) {
+  proved require not events.is_feed_open() and not events.stopped
+  proved require every name, register in registers {
+    (closed.has(name) or is_recorded(:too_early, name, ready, statuses))
+      and is_settled(name, ready, slots) == not register.is_busy()
+      and every id: CheckId { register.check(id).state is not :cancelled }
+  }
+
+  for name, register in registers {
+    invariant every item: Item {
+      item is :publish(_) or ready.has(item) == (old ready).has(item)
+    }
+
+    invariant every other: Text {
+      if registers.get(other) is some(judged) and not closed.has(other) and not _rest.has(other) {
+        is_recorded(judged.standing(events), other, ready, statuses)
+      } else {
+        statuses.get(other) == (old statuses).get(other)
+          and ready.has(:publish(other)) == (old ready).has(:publish(other))
+      }
+    }
+
+    if not closed.has(name) and is_settled(name, ready, slots) {
+      proof register.settles_to_a_verdict(events)
+      record(register.judge(events), name, edit ready, edit statuses)
+    }
+  }
+}
 
 // Whether the named register has no check ready or running (R9).
 fn is_settled(name: Str, ready: Queue, slots: [Slot]) -> Bool {
