@@ -1,5 +1,10 @@
 // The state of a run, and the rules for changing it. Nothing here waits or reads a clock. The
 // runner makes the calls, and reports how each one ended.
+//
+// This file has the state and what always holds of it, and its parts have the changes. A helper
+// that's called partway through a change takes just the fields that it needs, since Intake's claims
+// don't hold then.
+part intake/feed, intake/verdicts
 part proofs/intake
 
 import ./backlog { Backlog }
@@ -294,6 +299,10 @@ pub fn Intake.is_done(self) -> Bool {
 // Moves the state out of the port that holds it, which saves copying it.
 pub fn Intake.hand_over(edit self) -> Intake { replace(edit self, Intake.new(Map(), @limits)) }
 
+fn register_in(registers: Map<Text, Register>, name: Str) -> edit Register {
+  registers.get(name) else panic("work is only done for a declared register")
+}
+
 // The ledger
 
 // A publish that the ledger already shows goes first. Otherwise a failure to record would stop it,
@@ -315,176 +324,6 @@ pub fn Intake.mark_recorded(edit self, count: Size) {
     and @backlog.has_ledger == old @backlog.has_ledger
 
   @backlog.entries.remove_range(0, count)
-}
-
-// The feed
-
-pub fn Intake.is_reading_feed(self) -> Bool { @events.is_feed_open() }
-
-// Takes the outcome of a feed call (R2, R3). One that passed its deadline has `failed`.
-pub fn Intake.finish_feed_call(edit self, answer: FeedAnswer) {
-  claim (old self).is_reading_feed() or identical(self, old self)
-
-  // Each delivery is counted once, and a batch in which none is accepted disturbs no work.
-  claim if (old self).is_reading_feed() and answer is :batch(deliveries) {
-    @counts.total() == (old @counts).total() + deliveries.size
-      and (@counts.accepted > old @counts.accepted
-        or identical(self, Intake { ..old self, counts: @counts, feed_failures: 0 }))
-  }
-
-  // R2: the feed ends only by saying so, and is lost at T failures in a row.
-  claim if (old self).is_reading_feed() {
-    @events.feed_ended == (answer is :end)
-      and @events.feed_lost == (answer is :failed and old @feed_failures + 1 == @limits.tries)
-      and match answer {
-        :batch(_) => @feed_failures == 0
-        :failed => @feed_failures == old @feed_failures + 1
-        :end => true
-      }
-  }
-
-  if not @is_reading_feed() { return }
-  match answer {
-    :batch(deliveries) => {
-      @feed_failures = 0
-      for delivery in deliveries { @deliver(delivery) }
-      return
-    }
-    :failed => {
-      @feed_failures += 1
-      @events.feed_lost = @feed_failures == @limits.tries
-    }
-    :end => @events.feed_ended = true
-  }
-
-  if not @events.is_feed_open() {
-    judge_settled_registers(@registers, @closed, @slots, @events, edit @ready, edit @statuses)
-  }
-}
-
-fn Intake.deliver(edit self, delivery: Delivery) {
-  proved require @is_reading_feed()
-
-  // R3: which count goes up.
-  spec name = delivery.name
-  spec page = delivery.page
-  spec scan = delivery.scan
-  spec has_page = (old @registers).get(name) is some(register) and 1 <= page <= register.pages
-  spec is_accepted = has_page and not (old @places).has(scan) and not (old @closed).has(name)
-  spec is_repeated = has_page
-    and (old @places).get(scan) is some(first)
-    and first.name == name
-    and first.page == page
-  claim @counts.accepted == old @counts.accepted + if is_accepted { 1 } else { 0 }
-  claim @counts.repeated == old @counts.repeated + if is_repeated { 1 } else { 0 }
-  claim @counts.refused == old @counts.refused + if is_accepted or is_repeated { 0 } else { 1 }
-
-  // A repeated or refused delivery changes only its count.
-  claim is_accepted or identical(self, Intake { ..old self, counts: @counts })
-
-  // An accepted one becomes its page's current scan, and is remembered there for good.
-  claim if is_accepted { @has_added(:accepted(name, page, scan), old self) }
-  claim if is_accepted {
-    @registers.get(name) is some(register)
-      and register.scans.get(page) == scan
-      and @places.get(scan) is some(place)
-      and place.name == name
-      and place.page == page
-  }
-
-  claim every other: Text {
-    other == scan or @places.get(other) == (old @places).get(other)
-  }
-
-  // R5: the checks that don't read that page keep their state, their count and their calls.
-  claim every owner, before in old @registers {
-    @registers.get(owner) is some(register) and every id: CheckId {
-      (owner == name and includes(id.kind, id.page, page)) or register.check(id) == before.check(id)
-    }
-  }
-
-  place = @place_for(delivery) else {
-    @counts.refused += 1
-    return
-  }
-
-  if @places.get(delivery.scan) is some(earlier) {
-    if earlier == place { @counts.repeated += 1 } else { @counts.refused += 1 }
-    return
-  }
-
-  if @closed.has(place.name) {
-    @counts.refused += 1
-    return
-  }
-
-  @counts.accepted += 1
-  @places[delivery.scan] = place
-  @put_scan(place.name, place.page, delivery.scan)
-  @backlog.add(:accepted(place.name, place.page, delivery.scan))
-}
-
-// Returns none if there's no such register or page.
-fn Intake.place_for(self, delivery: Delivery) -> Place? {
-  register = try @registers.get(delivery.name)
-  page = try Page.of(delivery.page)
-  if page <= register.pages { Place { name: delivery.name, page } } else { none }
-}
-
-// Withdraws the work on the page's old scan, if it had one, and starts over with the new (R5).
-fn Intake.put_scan(edit self, name: Str, page: Page, scan: Str) {
-  proved require @is_reading_feed()
-  proved require @places.get(scan) == Place { name, page }
-  proved require not @closed.has(name)
-
-  // It abandons the calls about that page, and no others.
-  claim every at, before in old @slots {
-    is_stale = before is :checking(owner, id) and owner == name and includes(id.kind, id.page, page)
-    @slots[at] == if is_stale { :abandoned } else { before }
-  }
-
-  // It resets the checks of that page, and no others.
-  claim @has_same_registers_but(name, old self)
-  claim (old @registers).get(name) is some(before)
-    and @registers.get(name) is some(register)
-    and every id: CheckId {
-      register.check(id)
-        == if includes(id.kind, id.page, page) {
-          Check { kind: id.kind, page: id.page }
-        } else {
-          before.check(id)
-        }
-    }
-
-  edit register = register_in(edit @registers, name)
-  withdraw(edit @ready, edit @slots, name, register.checks_of(page))
-  register.put_scan(page, scan)
-  ready_checks.queue_for_page(edit @ready, name, register, page)
-}
-
-// Takes these checks of the named register out of the queue, and abandons their calls.
-fn withdraw(edit ready: Queue, edit slots: [Slot], name: Str, ids: [CheckId]) {
-  claim every item: Item {
-    ready.has(item)
-      == ((old ready).has(item)
-        and not (item is :check(owner, id) and owner == name and ids.has(id)))
-  }
-
-  claim every at, before in old slots {
-    is_stale = before is :checking(owner, id) and owner == name and ids.has(id)
-    slots[at] == if is_stale { :abandoned } else { before }
-  }
-
-  for id in ids { _ = ready.remove(:check(name, id)) }
-  for edit slot in slots {
-    if slot is :checking(owner, id) and owner == name and ids.has(id) { slot = :abandoned }
-  }
-}
-
-// This and the one above take just the fields that they need, since they're called partway through
-// a change, when Intake's claims don't hold.
-fn register_in(registers: Map<Text, Register>, name: Str) -> edit Register {
-  registers.get(name) else panic("work is only done for a declared register")
 }
 
 // The slots
@@ -640,61 +479,7 @@ table final_state(last_answer: CheckAnswer) -> State {
   :failed => :error
 }
 
-// Judging and publishing
-
-// When the feed ends or is lost, judges each open register that has no check to wait for (R9).
-fn judge_settled_registers(
-  registers: Map<Text, Register>,
-  closed: Map<Text, Status>,
-  slots: [Slot],
-  events: Events,
-  edit ready: Queue,
-  edit statuses: Map<Text, Status>,
-) {
-  proved require not events.is_feed_open() and not events.stopped
-  proved require every name, register in registers {
-    (closed.has(name) or is_recorded(:too_early, name, ready, statuses))
-      and is_settled(name, ready, slots) == not register.is_busy()
-      and every id: CheckId { register.check(id).state is not :cancelled }
-  }
-
-  for name, register in registers {
-    invariant every item: Item {
-      item is :publish(_) or ready.has(item) == (old ready).has(item)
-    }
-
-    invariant every other: Text {
-      if registers.get(other) is some(judged) and not closed.has(other) and not _rest.has(other) {
-        is_recorded(judged.standing(events), other, ready, statuses)
-      } else {
-        statuses.get(other) == (old statuses).get(other)
-          and ready.has(:publish(other)) == (old ready).has(:publish(other))
-      }
-    }
-
-    if not closed.has(name) and is_settled(name, ready, slots) {
-      proof register.settles_to_a_verdict(events)
-      record(register.judge(events), name, edit ready, edit statuses)
-    }
-  }
-}
-
-// Whether the named register has no check ready or running (R9).
-fn is_settled(name: Str, ready: Queue, slots: [Slot]) -> Bool {
-  not ready.has_check_for(name)
-    and not slots.any(slot => slot is :checking(owner, _) and owner == name)
-}
-
-// Holds the named register, or queues it for publishing.
-fn record(verdict: Verdict, name: Str, edit ready: Queue, edit statuses: Map<Text, Status>) {
-  proved require verdict is not :too_early
-
-  match verdict {
-    :held(reason) => statuses[name] = :held(reason)
-    :publishable => ready.add(:publish(name))
-    :too_early => panic("a register is only judged when no more can happen to it")
-  }
-}
+// Publishing
 
 // Counts the slot's first publish call as begun, once the ledger shows that it may have (P7). If a
 // stop has come by then, it frees the slot instead (R11).
