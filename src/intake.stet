@@ -4,7 +4,7 @@
 // This file has the state and what always holds of it, and its parts have the changes. A helper
 // that's called partway through a change takes just the fields that it needs, since Intake's claims
 // don't hold then.
-part intake/feed, intake/verdicts
+part intake/feed, intake/slots, intake/verdicts, intake/publishing, intake/stopping
 part proofs/intake
 
 import ./backlog { Backlog }
@@ -324,330 +324,4 @@ pub fn Intake.mark_recorded(edit self, count: Size) {
     and @backlog.has_ledger == old @backlog.has_ledger
 
   @backlog.entries.remove_range(0, count)
-}
-
-// The slots
-
-// Gives a free slot the least ready item (R6). A check's call counts as begun, but a publish has to
-// be cleared by `begin_publish`.
-pub fn Intake.start_call(edit self, slot: Int) -> Call? {
-  require 0 <= slot < @slots.size and @slots[slot] is :free
-
-  // A free slot never idles while an item is ready, and it takes the least.
-  claim (result is not none) == any item: Item { (old @ready).has(item) }
-  claim if result is none { identical(self, old self) }
-  claim if result is not none {
-    @slots[slot].item() is some(taken) and (old @ready).has(taken) and every item: Item {
-      if (old @ready).has(item) { item == taken or goes_before(taken, item) }
-    }
-  }
-
-  claim @slots == (old @slots).with_item_at(slot, @slots[slot])
-  claim if result is some(call) { @given.get(slot) == call }
-
-  // A check's first call counts as one, so it has all T tries (R7). No other check changes.
-  claim if @slots[slot] is :checking(name, id) {
-    (old @registers).get(name) is some(before)
-      and @registers.get(name) is some(register)
-      and register.check(id).calls == 1
-      and register.differs_only_in(id, before)
-      and @has_same_registers_but(name, old self)
-  } else {
-    identical(@registers, old @registers)
-  }
-
-  // A publish is given only for a register that's fit now, and for which none has begun before.
-  claim if result is some(:publish(name)) {
-    @slots[slot] == :publishing(name)
-      and @events == Events { feed_ended: true }
-      and @registers.get(name) is some(register)
-      and register.is_fit()
-      and not (old @publish_calls).has(name)
-      and @publish_calls.get(name) == 0
-  }
-
-  claim if result is some(:publish(name)) {
-    @has_added(:publishing(name), old self)
-  } else {
-    @backlog.entries == old @backlog.entries
-  }
-
-  // After a stop, nothing starts (R11).
-  claim if old @events.stopped { result is none }
-
-  item = try @ready.next(@slots.count(other => other is not :free), @limits.workers)
-  _ = @ready.remove(item)
-  call: Call = match item {
-    :check(name, id) => {
-      @slots[slot] = :checking(name, id)
-      edit register = register_in(edit @registers, name)
-      prove register.may_begin(id)
-      prove register.standing(@events) is :too_early
-      register.begin_call(id)
-      prove register.standing(@events) is :too_early
-      check_call(register, id)
-    }
-    :publish(name) => {
-      @slots[slot] = :publishing(name)
-      @publish_calls[name] = 0
-      @backlog.add(:publishing(name))
-      :publish(name)
-    }
-  }
-
-  @given = proof_only(@given.with_entry(slot, call))
-  call
-}
-
-fn check_call(register: Register, id: CheckId) -> Call {
-  first = register.scans.get(id.page) else panic("a ready check has its scans")
-  match id.kind {
-    :look => :look(first)
-    :join => :join(first, register.scans.get(id.page + 1) else panic("a ready join has both scans"))
-  }
-}
-
-// Whether the slot's call should be cancelled.
-pub fn Intake.is_abandoned(self, slot: Int) -> Bool { @slots[slot] is :abandoned }
-
-// Takes the outcome of the slot's check call (R7). One that passed its deadline has `failed`.
-pub fn Intake.finish_check(edit self, slot: Int, answer: CheckAnswer) -> AfterCall {
-  require 0 <= slot < @slots.size and @slots[slot] is :checking(_, _) | :abandoned
-
-  // R7: only a failure is retried, until T calls have been made. No other check changes.
-  claim if (old @slots)[slot] is :checking(name, id) {
-    (old @registers).get(name) is some(before)
-      and @registers.get(name) is some(register)
-      and (result is :retry) == (answer is :failed and before.check(id).calls < @limits.tries)
-      and register.check(id).calls
-        == before.check(id).calls + (if result is :retry { 1 } else { 0 })
-      and (result is :retry or answer_behind(register.check(id).state) == answer)
-      and register.differs_only_in(id, before)
-      and @has_same_registers_but(name, old self)
-  }
-
-  // The ledger is told of each `pass` and `reject`, with its calls, and of no other outcome (R14).
-  claim if (old @slots)[slot] is :checking(name, id) and answer is not :failed {
-    @registers.get(name) is some(register)
-      and @has_added(:checked(name, id, answer is :pass, register.check(id).calls), old self)
-  } else {
-    @backlog.entries == old @backlog.entries
-  }
-
-  // A late answer changes nothing, not even a count of calls.
-  claim if (old @slots)[slot] is :abandoned {
-    result is :done and identical(self, Intake { ..old self, slots: @slots, heard: @heard })
-  }
-
-  claim @slots == if result is :retry { old @slots } else { (old @slots).with_item_at(slot, :free) }
-
-  @heard = proof_only(
-    if @given.get(slot) is some(call) { @heard.with_key((call, answer)) } else { @heard }
-  )
-  :checking(name, id) = copy @slots[slot] else {
-    @slots[slot] = :free  // The call was abandoned, so its answer is discarded.
-    return :done
-  }
-
-  edit register = register_in(edit @registers, name)
-  prove register.standing(@events) is :too_early
-  prove not @statuses.has(name) and not @ready.has(:publish(name))
-  if answer is :failed and register.check(id).calls < @limits.tries {
-    register.begin_call(id)
-    return :retry
-  }
-
-  @slots[slot] = :free
-  register.settle(id, final_state(answer))
-  if answer is not :failed {
-    @backlog.add(:checked(name, id, answer is :pass, register.check(id).calls))
-  }
-
-  ready_checks.queue_for_page(edit @ready, name, register, id.page)
-  prove is_settled(name, @ready, @slots) == not register.is_busy()
-  if not @events.is_feed_open() and is_settled(name, @ready, @slots) {
-    proof register.settles_to_a_verdict(@events)
-    record(register.judge(@events), name, edit @ready, edit @statuses)
-  }
-
-  :done
-}
-
-table final_state(last_answer: CheckAnswer) -> State {
-  :pass   => :pass
-  :reject => :reject
-  :failed => :error
-}
-
-// Publishing
-
-// Counts the slot's first publish call as begun, once the ledger shows that it may have (P7). If a
-// stop has come by then, it frees the slot instead (R11).
-pub fn Intake.begin_publish(edit self, slot: Int) -> Clearance {
-  claim (old @slots)[slot] is :publishing(name)
-    and (old @publish_calls).get(name) == 0
-    and (result is :withdrawn) == @events.stopped
-    and (result is :call_now)
-      == (not @events.stopped and not @backlog.entries.has(:publishing(name)))
-    and (result is not :call_now or @publish_calls.get(name) == 1)
-  claim @slots
-    == if result is :withdrawn { (old @slots).with_item_at(slot, :free) } else { old @slots }
-
-  claim if result is :withdrawn {
-    (old @slots)[slot] is :publishing(name) and @has_added(:unpublished(name), old self)
-  } else {
-    @backlog.entries == old @backlog.entries
-  }
-
-  name = @unbegun_publish(@slots[slot]) else panic("the slot was just given a publish")
-  if @events.stopped {
-    _ = @publish_calls.swap_remove(name)
-    @slots[slot] = :free
-    @statuses[name] = :held(:stopped)
-    @backlog.add(:unpublished(name))
-    return :withdrawn
-  }
-
-  if @backlog.entries.has(:publishing(name)) { return :wait_for_ledger }
-  @publish_calls[name] = 1
-  :call_now
-}
-
-fn Intake.unbegun_publish(self, slot: Slot) -> Text? {
-  if slot is :publishing(name) and @publish_calls.get(name) == 0 { name } else { none }
-}
-
-// Takes the outcome of the slot's publish call, which is none if it didn't answer in time.
-pub fn Intake.finish_publish(edit self, slot: Int, answer: PublishAnswer?) -> AfterCall {
-  // R10 and R11: only a failure is retried, with tries left and no stop. Any other end is final.
-  claim (old @slots)[slot] is :publishing(name)
-    and (old @publish_calls).get(name) is some(calls)
-    and (result is :retry) == (answer == :failed and calls < @limits.tries and not @events.stopped)
-    and @publish_calls.get(name) == (if result is :retry { calls + 1 } else { calls })
-    and @statuses.get(name) == publish_status(answer, calls, @limits.tries, @events.stopped)
-  claim @slots == if result is :retry { old @slots } else { (old @slots).with_item_at(slot, :free) }
-
-  // P7: the ledger is never told to reopen a register whose call may have succeeded.
-  claim (old @slots)[slot] is :publishing(name)
-    and if answer == :published {
-      @has_added(:published(name), old self)
-    } else if answer == :failed and result is :done {
-      @has_added(:unpublished(name), old self)
-    } else {
-      @backlog.entries == old @backlog.entries
-    }
-
-  :publishing(name) = copy @slots[slot] else panic("a publish call is never abandoned")
-  edit calls = @publish_calls.get(name) else panic("the call was counted when it began")
-  if calls == 0 { panic("only a call that has begun has an outcome") }
-  status = publish_status(answer, calls, @limits.tries, @events.stopped) else {
-    calls += 1
-    return :retry
-  }
-
-  @slots[slot] = :free
-  @statuses[name] = status
-
-  // Without one of these, the ledger has it as `unknown`.
-  if status is :published { @backlog.add(:published(name)) }
-  if status is :failed { @backlog.add(:unpublished(name)) }
-  :done
-}
-
-// The status that a publish call leaves (R10, R11), or none if it's to be retried.
-fn publish_status(answer: PublishAnswer?, calls: Int, tries: Int, is_stopped: Bool) -> Status? {
-  // A call that may have published the register is never repeated, nor reported as a failure.
-  claim if result is none or result == :failed { answer == :failed }
-  claim (result == :published) == (answer == :published)
-  claim (result == :unknown) == (answer is none)
-  claim (result is none) == (answer == :failed and calls < tries and not is_stopped)
-
-  match answer {
-    none => :unknown
-    some(:published) => :published
-    some(:failed) => if calls < tries and not is_stopped { none } else { :failed }
-  }
-}
-
-// Stopping
-
-// Cancels the checks, and holds every open register whose publishing hasn't begun (R11).
-pub fn Intake.stop(edit self) {
-  spec is_ignored = old @events.stopped or (old self).is_done()
-  claim if is_ignored { identical(self, old self) } else { @events.stopped }
-
-  // The checks under way become `cancelled`, and the others keep their state.
-  claim if not is_ignored {
-    every name, before in old @registers {
-      @registers.get(name) is some(register) and every id: CheckId {
-        register.check(id)
-          == if before.check(id).state is :running {
-            Check { ..before.check(id), state: :cancelled }
-          } else {
-            before.check(id)
-          }
-      }
-    }
-  }
-
-  if @events.stopped or @is_done() { return }
-  @events.stopped = true
-  @ready = Queue.new()
-
-  for slot in 0..@slots.size {
-    invariant every other: Text { @registers.has(other) == (old @registers).has(other) }
-    invariant every other, _ in @publish_calls {
-      identical(@registers.get(other), (old @registers).get(other))
-    }
-
-    invariant every other, before in old @registers {
-      @registers.get(other) is some(register) and every id: CheckId {
-        register.check(id)
-          == if (old @slots)[..slot].has(:checking(other, id)) {
-            Check { ..before.check(id), state: :cancelled }
-          } else {
-            before.check(id)
-          }
-      }
-    }
-
-    invariant every at, before in old @slots {
-      @slots[at] == if at < slot and before is :checking(_, _) { :abandoned } else { before }
-    }
-
-    invariant every name, register in @registers {
-      every id: CheckId {
-        if register.check(id).state is :running { @slots.has(:checking(name, id)) }
-      }
-    }
-
-    invariant every other in @slots {
-      if other is :checking(name, id) {
-        @registers.get(name) is some(register) and register.check(id).state is :running
-      }
-    }
-
-    :checking(name, id) = copy @slots[slot] else continue
-    register_in(edit @registers, name).settle(id, :cancelled)
-    @slots[slot] = :abandoned
-  }
-
-  for name, register in @registers {
-    invariant every item: Item { not @ready.has(item) }
-    invariant every other: Text {
-      @statuses.get(other)
-        == if @registers.has(other)
-            and not _rest.has(other)
-            and not @publish_calls.has(other)
-            and not @closed.has(other) {
-              some(Status.held(:stopped))
-            } else {
-              (old @statuses).get(other)
-            }
-    }
-
-    if not @publish_calls.has(name) and not @closed.has(name) {
-      record(register.judge(@events), name, edit @ready, edit @statuses)
-    }
-  }
 }
