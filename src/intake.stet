@@ -120,7 +120,7 @@ pub type Intake {
     if @registers.get(name) is some(register)
         and not @publish_calls.has(name)
         and not @closed.has(name) {
-      is_recorded(register.standing(@events), name, @ready, @statuses)
+      shows_verdict(register.standing(@events), name, @ready, @statuses)
     }
   }
   claim every name: Text {
@@ -206,7 +206,7 @@ pub type Intake {
   ] { @backlog.entries == old @backlog.entries }
 
 // Whether the queue and the statuses show this verdict on the named register.
-spec fn is_recorded(
+spec fn shows_verdict(
   verdict: Verdict,
   name: Str,
   ready: Queue,

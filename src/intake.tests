@@ -12,7 +12,7 @@ fn Intake.receive(edit self, deliveries: [(Str, Int, Str)]) {
   @finish_feed_call(:batch(deliveries.map(((name, page, scan)) => Delivery { name, page, scan })))
 }
 
-fn Intake.look_at(self, name: Str, page: Page) -> (State, Int) {
+fn Intake.look_of(self, name: Str, page: Page) -> (State, Int) {
   check = register_in(@registers, name).check(CheckId { kind: :look, page })
   (check.state, check.calls)
 }
@@ -59,7 +59,7 @@ test "a check is an error after T calls" {
   _ = intake.start_call(0)
   expect intake.finish_check(0, :failed) == :retry
   expect intake.finish_check(0, :failed) == :done
-  expect intake.look_at("bay", 1) == (:error, 2)
+  expect intake.look_of("bay", 1) == (:error, 2)
 }
 
 test "a late answer about a replaced scan is discarded" {
@@ -72,7 +72,7 @@ test "a late answer about a replaced scan is discarded" {
 
   expect intake.start_call(2) == :look("new")
   expect intake.finish_check(1, each(:pass, :reject, :failed)) == :done
-  expect intake.look_at("bay", 1) == (:running, 1)
+  expect intake.look_of("bay", 1) == (:running, 1)
 }
 
 // A run whose feed has ended, with bay's publish call under way in slot 1 and a look of ash's in 0.
@@ -117,7 +117,7 @@ test "a stop cancels checks, but hears out a publish without retrying it" {
   intake.stop()
   expect intake.is_abandoned(0) and not intake.is_abandoned(1)
   expect intake.finish_check(0, :pass) == :done
-  expect intake.look_at("ash", 1) == (:cancelled, 1)
+  expect intake.look_of("ash", 1) == (:cancelled, 1)
   expect not intake.is_done()
 
   expect intake.finish_publish(1, :failed) == :done

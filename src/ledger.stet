@@ -6,7 +6,7 @@
 // header, which is within one sector, whole or not at all.
 //
 // The lock only keeps out other runs. Any other program can move the file or write over it, so each
-// change to it comes straight after a look at whether it's still this run's ledger.
+// change to it comes straight after confirming that it's still this run's ledger.
 import bytes
 import crc
 import io

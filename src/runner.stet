@@ -36,7 +36,7 @@ type Heard { time: MonotonicTime? = none }
 
 shared port Hearing = Heard { is_behind, catch_up_to }
 
-// Looking for a stop costs more than an instant call does, so it's only done once a millisecond.
+// Listening for a stop costs more than an instant call does, so it's only done once a millisecond.
 fn Heard.is_behind(self, now: MonotonicTime) -> Bool {
   time = @time else return true
   now - time >= 1ms
@@ -107,7 +107,7 @@ fn Runner.work_and_record(self, edit book: Ledger?) {
   finish_recording(edit recorder, edit open) catch problem { Recording.note_failure(problem) }
 }
 
-// Once all work is done, looks at the ledger a last time (R20), or tries once more (R21).
+// Once all work is done, confirms the ledger a last time (R20), or tries once more (R21).
 fn finish_recording(edit recorder: Recorder, edit book: Ledger) {
   // There's a second try exactly if the disk failed, and it's given all that's still unrecorded.
   claim Recorder.record_again.calls.size
@@ -158,7 +158,7 @@ fn Runner.stop_recording(self, problem: Problem) {
 }
 
 // Stops the run if FILE is no longer its ledger (R20).
-fn Runner.look_at_ledger(self) {
+fn Runner.confirm_ledger(self) {
   location = @ledger_location else return
   if Recording.failure() is not none { return }
   location.confirm() catch problem { @stop_recording(problem) }
@@ -237,7 +237,7 @@ fn Runner.clear_publish(self, slot: Int) -> Bool {
 
     @changed.wake_all()
     wait_for(@recorded)
-    @look_at_ledger()
+    @confirm_ledger()
     @hear_stop()
     @changed.wake_all()  // Recording has been waiting for this publish to begin.
   }
@@ -305,7 +305,7 @@ fn Runner.finish_check(self, slot: Int, answer: CheckAnswer) -> AfterCall {
 
 fn Runner.finish_publish(self, slot: Int, answer: PublishAnswer?) -> AfterCall {
   if answer == :failed {
-    @look_at_ledger()
+    @confirm_ledger()
     @hear_stop()
   } else {
     @hear_signal()
@@ -349,7 +349,7 @@ fn Runner.hear_stop(self) {
   }
 }
 
-// A signal's task can wake after those whose answers came later, so they have to look for it.
+// A signal's task can wake after those whose answers came later, so they have to listen for it.
 fn Runner.hear_signal(self) {
   if Hearing.is_behind(Clock.monotonic()) and @signals.next(wait: 0s) is not none { @stop() }
 }

@@ -113,7 +113,7 @@ fn Intake.place_for(self, delivery: Delivery) -> Place? {
   if page <= register.pages { Place { name: delivery.name, page } } else { none }
 }
 
-// Withdraws the work on the page's old scan, if it had one, and starts over with the new (R5).
+// Abandons the work on the page's old scan, if it had one, and starts over with the new (R5).
 fn Intake.put_scan(edit self, name: Str, page: Page, scan: Str) {
   proved require @is_reading_feed()
   proved require @places.get(scan) == Place { name, page }
@@ -139,13 +139,13 @@ fn Intake.put_scan(edit self, name: Str, page: Page, scan: Str) {
     }
 
   edit register = register_in(edit @registers, name)
-  withdraw(edit @ready, edit @slots, name, register.checks_of(page))
+  abandon_checks(edit @ready, edit @slots, name, register.checks_of(page))
   register.put_scan(page, scan)
   ready_checks.queue_for_page(edit @ready, name, register, page)
 }
 
 // Takes these checks of the named register out of the queue, and abandons their calls.
-fn withdraw(edit ready: Queue, edit slots: [Slot], name: Str, ids: [CheckId]) {
+fn abandon_checks(edit ready: Queue, edit slots: [Slot], name: Str, ids: [CheckId]) {
   claim every item: Item {
     ready.has(item)
       == ((old ready).has(item)

@@ -140,7 +140,7 @@ pub fn Intake.finish_check(edit self, slot: Int, answer: CheckAnswer) -> AfterCa
   prove is_settled(name, @ready, @slots) == not register.is_busy()
   if not @events.is_feed_open() and is_settled(name, @ready, @slots) {
     proof register.settles_to_a_verdict(@events)
-    record(register.judge(@events), name, edit @ready, edit @statuses)
+    apply_verdict(register.judge(@events), name, edit @ready, edit @statuses)
   }
 
   :done

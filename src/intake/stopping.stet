@@ -77,7 +77,7 @@ pub fn Intake.stop(edit self) {
     }
 
     if not @publish_calls.has(name) and not @closed.has(name) {
-      record(register.judge(@events), name, edit @ready, edit @statuses)
+      apply_verdict(register.judge(@events), name, edit @ready, edit @statuses)
     }
   }
 }

@@ -12,7 +12,7 @@ fn judge_settled_registers(
 ) {
   proved require not events.is_feed_open() and not events.stopped
   proved require every name, register in registers {
-    (closed.has(name) or is_recorded(:too_early, name, ready, statuses))
+    (closed.has(name) or shows_verdict(:too_early, name, ready, statuses))
       and is_settled(name, ready, slots) == not register.is_busy()
       and every id: CheckId { register.check(id).state is not :cancelled }
   }
@@ -24,7 +24,7 @@ fn judge_settled_registers(
 
     invariant every other: Text {
       if registers.get(other) is some(judged) and not closed.has(other) and not _rest.has(other) {
-        is_recorded(judged.standing(events), other, ready, statuses)
+        shows_verdict(judged.standing(events), other, ready, statuses)
       } else {
         statuses.get(other) == (old statuses).get(other)
           and ready.has(:publish(other)) == (old ready).has(:publish(other))
@@ -33,7 +33,7 @@ fn judge_settled_registers(
 
     if not closed.has(name) and is_settled(name, ready, slots) {
       proof register.settles_to_a_verdict(events)
-      record(register.judge(events), name, edit ready, edit statuses)
+      apply_verdict(register.judge(events), name, edit ready, edit statuses)
     }
   }
 }
@@ -45,7 +45,7 @@ fn is_settled(name: Str, ready: Queue, slots: [Slot]) -> Bool {
 }
 
 // Holds the named register, or queues it for publishing.
-fn record(verdict: Verdict, name: Str, edit ready: Queue, edit statuses: Map<Text, Status>) {
+fn apply_verdict(verdict: Verdict, name: Str, edit ready: Queue, edit statuses: Map<Text, Status>) {
   proved require verdict is not :too_early
 
   match verdict {
