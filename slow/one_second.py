@@ -11,7 +11,7 @@ import time
 
 LIMIT = 300_000
 SILENT_OLD_LOOKS = [f"look old{number:029} 0 silence" for number in range(600_000)]
-COMMAND = [os.environ["PROGRAM"], "--tries", "1", "--deadline", "60000", "--ledger", "book", "s.txt"]
+COMMAND = [os.environ["PROGRAM"], "--tries", "1", "--deadline", "60000", "--ledger", "my.ledger", "s.txt"]
 
 
 def write_scenario(lines):
@@ -36,8 +36,8 @@ def batch(delay, age, places):
 
 def new_ledger(registers, pages, state="passed"):
     """Returns its places, whose scans are all missing, waiting or passed. No register is closed."""
-    if os.path.exists("book"):
-        os.remove("book")
+    if os.path.exists("my.ledger"):
+        os.remove("my.ledger")
     places = [(r, page) for r in range(registers) for page in range(1, pages + 1)]
     lines = [f"register {name(r)} {pages}" for r in range(registers)]
     if state != "missing":
@@ -51,10 +51,10 @@ def new_ledger(registers, pages, state="passed"):
 def expect_kept(title, places):
     # The new register's entry shows when the run has begun. The batch is the next thing recorded.
     write_scenario(["register new 1", batch(500, "new", places), "batch 0 silence", *SILENT_OLD_LOOKS])
-    size = os.path.getsize("book")
+    size = os.path.getsize("my.ledger")
     process = subprocess.Popen(COMMAND)
     try:
-        while process.poll() is None and os.path.getsize("book") == size:
+        while process.poll() is None and os.path.getsize("my.ledger") == size:
             time.sleep(0.001)
         arrival = time.monotonic() + 0.5
         while time.monotonic() < arrival + 1 and recorded_size() < size + LIMIT:
@@ -69,7 +69,7 @@ def expect_kept(title, places):
 
 
 def recorded_size():
-    with open("book", "rb") as file:
+    with open("my.ledger", "rb") as file:
         return int.from_bytes(file.read(24)[16:], "big")
 
 

@@ -86,13 +86,13 @@ fn close_quietly(take file: io.File) {
 pub fn open(path: Path) -> (Ledger, History) fails Problem {
   while_opening(() => {
     create_if_absent(path)
-    var (book, history) = load(path)
-    book.make_durable() catch e {
-      book.close()
+    var (ledger, history) = load(path)
+    ledger.make_durable() catch e {
+      ledger.close()
       fail e
     }
 
-    (book, history)
+    (ledger, history)
   })
 }
 

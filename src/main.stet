@@ -46,7 +46,7 @@ fn play(file: [u8], ledger_path: Setting?, limits: Limits, signals: SignalQueue)
     return io.report(bad_scenario, "malformed: line {e.line_number}")
   }
 
-  var (intake, book) = begin(registers, recounts, ledger_path, limits) catch e {
+  var (intake, ledger) = begin(registers, recounts, ledger_path, limits) catch e {
     return match e {
       Problem(problem) => report_ledger(bad_ledger, ledger_path, problem)
       Conflict(conflict) => io.report(bad_scenario, "conflict: {unquoted_line(conflict.name)}")
@@ -54,10 +54,10 @@ fn play(file: [u8], ledger_path: Setting?, limits: Limits, signals: SignalQueue)
   }
 
   ending = with Lines = script, Outside = Player {} {
-    runner.run(intake, edit book, limits, signals)
+    runner.run(intake, edit ledger, limits, signals)
   }
 
-  if take book is some(open) { open.close() }
+  if take ledger is some(open) { open.close() }
 
   io.with_stdout(add => report.write(ending.intake, add)) catch e {
     return io.report(lost_output, "the report is incomplete: {e}")
@@ -81,13 +81,13 @@ fn begin(
   }
 
   path = ledger_path else return (Intake.new(declared, limits), none)
-  var (book, history) = ledger.open("{path}")
+  var (ledger, history) = ledger.open("{path}")
   added = history.declare(declared, recounts) catch conflict {
-    book.close()
+    ledger.close()
     fail conflict
   }
 
-  (Intake.resume(history, added, limits), book)
+  (Intake.resume(history, added, limits), ledger)
 }
 
 fn report_ledger(code: u8, ledger_path: Setting?, problem: Problem) -> u8 {

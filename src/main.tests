@@ -326,7 +326,7 @@ test "a signal stops the run, and later ones are ignored" with scenarios {
 
 test "a run goes on from its ledger" with scenarios {
   with_scenario("register ash 2\nbatch 0 ok ash:1:a\nlook a 0 fail\n", () => {
-    expect run_command("--ledger book s.txt").exit_code == 1
+    expect run_command("--ledger my.ledger s.txt").exit_code == 1
     write_file("s.txt", "batch 0 ok ash:2:b\nlook a 0 reject\n")
     stdout = """
       ash: published
@@ -336,19 +336,19 @@ test "a run goes on from its ledger" with scenarios {
       deliveries: accepted 1, repeated 0, refused 0
 
       """
-    expect run_command("--ledger book s.txt") == CommandResult { stdout }
+    expect run_command("--ledger my.ledger s.txt") == CommandResult { stdout }
   })
 }
 
-// These run the scenario on the ledger "book".
+// These run the scenario on the ledger "my.ledger".
 fn run_next(options: Str, scenario: Str) -> CommandResult {
   write_file("s.txt", scenario)
-  run_command("--ledger book {options} s.txt")
+  run_command("--ledger my.ledger {options} s.txt")
 }
 
 fn start_next(options: Str, scenario: Str) -> HostProcess {
   write_file("started.txt", scenario)
-  start_command("--ledger book {options} started.txt")
+  start_command("--ledger my.ledger {options} started.txt")
 }
 
 fn expect_next_report(options: Str, scenario: Str, exit_code: Int, report: Str) {
@@ -356,9 +356,9 @@ fn expect_next_report(options: Str, scenario: Str, exit_code: Int, report: Str) 
 }
 
 fn expect_refusal(scenario: Str, message: Str) {
-  before = read_file_bytes("book")
+  before = read_file_bytes("my.ledger")
   expect run_next("", scenario) == CommandResult { exit_code: 3, stderr: "{message}\n" }
-  expect read_file_bytes("book") == before
+  expect read_file_bytes("my.ledger") == before
 }
 
 test "a week of rescans redoes only what's new" with scenarios {
@@ -577,7 +577,7 @@ test "a file that can't be a ledger is refused" with scenarios {
     ("s.txt", "not a ledger"),
     ("empty", "not a ledger"),
     ("/here", "it's a folder"),
-    ("no/book", "no such file or folder"),
+    ("no/my.ledger", "no such file or folder"),
   )
   scenario = each(one_page, "recount ash 1\n")
   with_scenario(scenario, () => {
@@ -595,7 +595,7 @@ test "a malformed scenario comes before a ledger in use, and that before a confl
     first = start_next("", "{one_page}batch 3000 ok")
     _ = tasks.sleep(1s)
     expect_refusal("register ash", "malformed: line 1")
-    expect_refusal("register ash 2", "ledger: book: in use by another run")
+    expect_refusal("register ash 2", "ledger: my.ledger: in use by another run")
     expect first.wait_for_exit(3s) == 0
     expect_refusal("register ash 2", "conflict: ash")
   })
@@ -635,7 +635,8 @@ test "a failure to record is a stop, which hears out a publish but begins none" 
     _ = tasks.sleep(1s)
     set_disk_fault(each(:full, :error))
     expect process.wait_for_exit(2200ms) == 5 and process.stdout() == report
-    expect process.stderr().starts_with("ledger: book: ") and process.stderr().lines().size == 1
+    expect process.stderr().starts_with("ledger: my.ledger: ")
+      and process.stderr().lines().size == 1
     set_disk_fault(:ok)
     expect_next_report("", "", 1, next_report)
   })
@@ -695,7 +696,7 @@ fn three_scans(number: Int) -> Text {
 test "whatever fails, the next run opens the ledger, and finds the batch whole or not at all"
     with scenarios {
   with_scenario(three_scans(1), () => {
-    first = simulate(() => run_command("--ledger book --workers 1 s.txt"))
+    first = simulate(() => run_command("--ledger my.ledger --workers 1 s.txt"))
     failures = "publish ash 0 fail\npublish bay 0 fail\npublish cob 0 fail\n"
     next = run_next("--tries 1", three_registers + failures)
     expect next.stderr == "" and next.stdout.lines().size == 7
@@ -715,10 +716,10 @@ test "of several runs that start at once on a new ledger, only one publishes" wi
     for number in 0..3 { write_file("{number}.txt", three_scans(number)) }
     results = simulate(
       only: [],
-      () => tasks.map_index(3, number => run_command("--ledger book {number}.txt")),
+      () => tasks.map_index(3, number => run_command("--ledger my.ledger {number}.txt")),
     )
     expect results.count(it => it.stdout.ends_with("accepted 3, repeated 0, refused 0\n")) == 1
-    in_use = CommandResult { exit_code: 3, stderr: "ledger: book: in use by another run\n" }
+    in_use = CommandResult { exit_code: 3, stderr: "ledger: my.ledger: in use by another run\n" }
     expect results.count(it => it == in_use or it.stdout.ends_with("refused 3\n")) == 2
   })
 }
@@ -845,7 +846,7 @@ test "without a ledger, every recount is a conflict" with scenarios {
 test "a recount on an absent ledger is a conflict, which doesn't create it" with scenarios {
   with_scenario("", () => {
     expect_refusal("register ash 1\nrecount cob 1\nrecount bay 1", "conflict: bay")
-    expect read_file_bytes("book") is none
+    expect read_file_bytes("my.ledger") is none
   })
 }
 
@@ -855,9 +856,9 @@ test "recounts that race a new ledger's first run lose none of its work" with sc
     paths = ["recount.txt", "s.txt", "recount.txt"]
     results = simulate(
       only: [],
-      () => tasks.map(paths, path => run_command("--ledger book --tries 1 {path}")),
+      () => tasks.map(paths, path => run_command("--ledger my.ledger --tries 1 {path}")),
     )
-    refusals = ["conflict: ash\n", "ledger: book: in use by another run\n"]
+    refusals = ["conflict: ash\n", "ledger: my.ledger: in use by another run\n"]
     expect results.all(it => it.exit_code == 1 or (it.exit_code == 3 and refusals.has(it.stderr)))
 
     // A recount can get the lock first, even on the file that the other run has just created.
@@ -905,8 +906,8 @@ test "a recount outlasts a stop at once, and running it again leaves the ledger 
     // The first of these publishes it.
     first = run_next("", "recount ash 1")
     expect first.exit_code == 0
-    before = read_file_bytes("book")
-    expect run_next("", "recount ash 1") == first and read_file_bytes("book") == before
+    before = read_file_bytes("my.ledger")
+    expect run_next("", "recount ash 1") == first and read_file_bytes("my.ledger") == before
   })
 }
 
@@ -918,7 +919,7 @@ test "whatever fails, a scenario's recounts are all made or none, and keep the e
     expect run_next("", scenario).exit_code == 1
     before = run_next("", "")
     write_file("s.txt", "recount ash 3\nrecount bay 1\nbatch 0 silence\nstop 100")
-    first = simulate(() => run_command("--ledger book s.txt"))
+    first = simulate(() => run_command("--ledger my.ledger s.txt"))
     stdout = """
       ash: held missing 2,3
         page 1 a pass 1
@@ -937,7 +938,7 @@ test "whatever fails, a scenario's recounts are all made or none, and keep the e
   })
 }
 
-// The ways in which another program can take "book" from under a run.
+// The ways in which another program can take "my.ledger" from under a run.
 type Meddling = move | remove | replace | overwrite
 
 // The last two leave these bytes there.
@@ -946,11 +947,11 @@ fn meddle(how: Meddling, other: [u8]) {
     .run_function(
       () => {
         match how {
-          :move => io.rename("book", "away", durable: false)
-          :remove => io.remove("book", durable: false)
-          :replace => io.save("book", other, durable: false)
+          :move => io.rename("my.ledger", "away", durable: false)
+          :remove => io.remove("my.ledger", durable: false)
+          :replace => io.save("my.ledger", other, durable: false)
           :overwrite => {
-            file = io.open_to_write("book", create: false)
+            file = io.open_to_write("my.ledger", create: false)
             file.resize(0)
             file.write_at(0, other)
           }
@@ -961,22 +962,22 @@ fn meddle(how: Meddling, other: [u8]) {
     )
 }
 
-fn read_book() -> List<u8> { read_file_bytes("book") else panic("there's a ledger") }
+fn read_ledger() -> List<u8> { read_file_bytes("my.ledger") else panic("there's a ledger") }
 
-const lost_book = "ledger: book: moved, removed, replaced or written over during the run\n"
+const lost_ledger = "ledger: my.ledger: moved, removed, replaced or written over during the run\n"
 
 test "a run whose ledger is moved or written over doesn't publish" with scenarios {
   how: Meddling = each(:overwrite, :move)
   with_scenario("", () => {
     expect run_next("", "").exit_code == 0
-    backup = read_book()
+    backup = read_ledger()
     expect run_next("", "register a 1").exit_code == 1
     process = start_next("", "batch 800 ok a:1:a1")
     _ = tasks.sleep(400ms)
     meddle(how, backup)
-    expect process.wait_for_exit(1s) == 5 and process.stderr() == lost_book
+    expect process.wait_for_exit(1s) == 5 and process.stderr() == lost_ledger
     expect process.stdout().starts_with("a: held stopped\n")
-    expect read_file_bytes("book") == if how is :move { none } else { some(backup) }
+    expect read_file_bytes("my.ledger") == if how is :move { none } else { some(backup) }
   })
 }
 
@@ -1009,7 +1010,7 @@ test "whenever a run loses its ledger, it begins no publish, leaves FILE alone a
   with_scenario("", () => {
     sim.set_max_delay(0ms)
     expect run_next("", three_scans(1)).exit_code == 0
-    other = read_book()
+    other = read_ledger()
 
     // A signal at that moment shows which calls had begun.
     stopped = start_on_slow_disk(scenario)
@@ -1020,9 +1021,9 @@ test "whenever a run loses its ledger, it begins no publish, leaves FILE alone a
     process = start_on_slow_disk(scenario)
     _ = tasks.sleep(moment)
     meddle(how, other)
-    expect process.wait_for_exit(5s) == 5 and process.stderr() == lost_book
+    expect process.wait_for_exit(5s) == 5 and process.stderr() == lost_ledger
     expect publishes_in(process.stdout()) == publishes_in(stopped.stdout())
-    expect read_file_bytes("book") == if how is :move | :remove { none } else { some(other) }
+    expect read_file_bytes("my.ledger") == if how is :move | :remove { none } else { some(other) }
   })
 }
 
@@ -1031,25 +1032,25 @@ test "a copy from just before a record, put back while that's synced, is left wh
   with_scenario("", () => {
     process = start_on_slow_disk("batch 400 ok")
     _ = tasks.sleep(400ms)
-    backup = read_book()
-    while read_book() == backup { _ = tasks.sleep(10ms) }
+    backup = read_ledger()
+    while read_ledger() == backup { _ = tasks.sleep(10ms) }
     meddle(:overwrite, backup)
-    expect process.wait_for_exit(1s) == 5 and process.stderr() == lost_book
-    expect process.stdout().starts_with("ash: held stopped\n") and read_book() == backup
+    expect process.wait_for_exit(1s) == 5 and process.stderr() == lost_ledger
+    expect process.stdout().starts_with("ash: held stopped\n") and read_ledger() == backup
   })
 }
 
 test "a change to the entries alone is noticed by the end, and writing the same bytes is no change"
     with scenarios {
-  (mask, exit_code, stderr) = each((u8(1), 5, lost_book), (u8(0), 1, ""))
+  (mask, exit_code, stderr) = each((u8(1), 5, lost_ledger), (u8(0), 1, ""))
   with_scenario("", () => {
     process = start_next("", "register ash 1\nbatch 800 ok")
     _ = tasks.sleep(400ms)
-    var changed = read_book()
+    var changed = read_ledger()
     changed[changed.size - 1] ^= mask
     meddle(:overwrite, changed)
     expect process.wait_for_exit(1s) == exit_code and process.stderr() == stderr
-    expect process.stdout().starts_with("ash: held missing 1\n") and read_book() == changed
+    expect process.stdout().starts_with("ash: held missing 1\n") and read_ledger() == changed
   })
 }
 
@@ -1063,7 +1064,7 @@ test "after one failed write or sync, later runs still find how each publish end
     changes = each(0..4)
     scenarios.main_host().edit_disk(disk => { disk.failing_changes = [changes] })
     expect process.wait_for_exit(1s) == 5
-    expect process.stderr() == "ledger: book: the system reported an error\n"
+    expect process.stderr() == "ledger: my.ledger: the system reported an error\n"
     expect publishes_in(process.stdout()) == ["a: published", "b: failed"]
 
     next = run_next("--tries 1", "publish a 0 fail")
@@ -1105,16 +1106,16 @@ test "there's no second try on a ledger that's lost after the disk has failed" w
   how = each(Meddling.all)
   with_scenario("", () => {
     expect run_next("", "").exit_code == 0
-    backup = read_book()
+    backup = read_ledger()
     process = start_next("", "{three_scans(1)}publish ash 3000 ok\nlook b1 1000 pass")
     _ = tasks.sleep(500ms)
     changes = each(0..4)
     scenarios.main_host().edit_disk(disk => { disk.failing_changes = [changes] })
     _ = tasks.sleep(1500ms)
     meddle(how, backup)
-    expect process.wait_for_exit(3s) == 5 and process.stderr() == lost_book
+    expect process.wait_for_exit(3s) == 5 and process.stderr() == lost_ledger
     expect process.stdout().starts_with("ash: published\n")
-    expect read_file_bytes("book") == if how is :move | :remove { none } else { some(backup) }
+    expect read_file_bytes("my.ledger") == if how is :move | :remove { none } else { some(backup) }
   })
 }
 
@@ -1123,11 +1124,11 @@ test "nor on one that was found lost, and is then put back" with scenarios {
     noticer = each("look b1 1000 pass", "publish bay 1000 fail")
     process = start_next("", "{three_scans(1)}publish ash 3000 ok\n{noticer}")
     _ = tasks.sleep(500ms)
-    before = read_book()
+    before = read_ledger()
     meddle(:overwrite, [])
     _ = tasks.sleep(1500ms)
     meddle(:overwrite, before)
-    expect process.wait_for_exit(3s) == 5 and process.stderr() == lost_book
-    expect read_book() == before
+    expect process.wait_for_exit(3s) == 5 and process.stderr() == lost_ledger
+    expect read_ledger() == before
   })
 }

@@ -71,7 +71,7 @@ pub data Ending { intake: Intake, ledger_problem: Problem? }
 // Runs until all work is done and recorded. Any of the `signals` is a stop.
 pub fn run(
   take intake: Intake,
-  edit book: Ledger?,
+  edit ledger: Ledger?,
   limits: Limits,
   signals: SignalQueue,
 ) -> Ending {
@@ -83,7 +83,7 @@ pub fn run(
   runner = Runner {
     deadline: Duration.from_ms(limits.deadline_ms),
     signals,
-    ledger_location: book?.location,
+    ledger_location: ledger?.location,
     changed: Notify.new(),
     recorded: Notify.new(),
     cancel_feed: Notify.new(),
@@ -92,7 +92,7 @@ pub fn run(
 
   with Desk = take intake, Hearing = Heard {}, Recording = Trouble {} {
     _ = tasks.race(
-      () => runner.work_and_record(edit book),
+      () => runner.work_and_record(edit ledger),
       () => runner.stop_after(wait_for_operator),
       () => runner.stop_after(() => signals.next() is not none),
     )
@@ -100,15 +100,15 @@ pub fn run(
   }
 }
 
-fn Runner.work_and_record(self, edit book: Ledger?) {
-  edit open = book else return @work()
+fn Runner.work_and_record(self, edit ledger: Ledger?) {
+  edit open = ledger else return @work()
   var recorder = Recorder.new()
   _ = tasks.all(() => @record(edit recorder, edit open), () => @work())
   finish_recording(edit recorder, edit open) catch problem { Recording.note_failure(problem) }
 }
 
 // Once all work is done, confirms the ledger a last time (R20), or tries once more (R21).
-fn finish_recording(edit recorder: Recorder, edit book: Ledger) {
+fn finish_recording(edit recorder: Recorder, edit ledger: Ledger) {
   // There's a second try exactly if the disk failed, and it's given all that's still unrecorded.
   claim Recorder.record_again.calls.size
     == if Recording.failure returned some(:disk(_)) { 1 } else { 0 }
@@ -117,14 +117,14 @@ fn finish_recording(edit recorder: Recorder, edit book: Ledger) {
   }
 
   match Recording.failure() {
-    none => book.confirm_whole()
-    some(:disk(_)) => recorder.record_again(edit book, Desk.unrecorded_entries())
+    none => ledger.confirm_whole()
+    some(:disk(_)) => recorder.record_again(edit ledger, Desk.unrecorded_entries())
     some(_) => {}
   }
 }
 
 // Each turn records all the entries that came during the last.
-fn Runner.record(self, edit recorder: Recorder, edit book: Ledger) {
+fn Runner.record(self, edit recorder: Recorder, edit ledger: Ledger) {
   // Entries count as recorded only once the ledger has taken them.
   claim before Recorder.record(_, _, entries) {
     last Desk.unrecorded_entries returned given and given == entries
@@ -144,7 +144,7 @@ fn Runner.record(self, edit recorder: Recorder, edit book: Ledger) {
     }
 
     entries = Desk.unrecorded_entries()
-    recorder.record(edit book, entries) catch problem { return @stop_recording(problem) }
+    recorder.record(edit ledger, entries) catch problem { return @stop_recording(problem) }
 
     Desk.mark_recorded(entries.size)
     @recorded.wake_all()

@@ -98,7 +98,7 @@ fn run_spied(
   sim.set_max_delay(0ms)
   parsed = scenario.parse(text) catch _ { panic("it's malformed") }
   limits = Limits { workers, deadline_ms, tries }
-  var (intake, book): (Intake, Ledger?) = if take earlier is some(opened) {
+  var (intake, ledger): (Intake, Ledger?) = if take earlier is some(opened) {
     var (file, history) = take opened
     added = history.declare(parsed.registers, parsed.recounts) catch _ { panic("it's a conflict") }
     (Intake.resume(history, added, limits), some(file))
@@ -116,11 +116,11 @@ fn run_spied(
     ending = sockets.receive_signals(
       [:term],
       signals => tasks.cancel_when(
-        () => run(intake, edit book, limits, signals),
+        () => run(intake, edit ledger, limits, signals),
         () => stall_after(upsets.stall),
       ),
     )
-    if take book is some(open) { open.close() }
+    if take ledger is some(open) { open.close() }
     Outcome { intake: ending.intake, trace: Tracing.snapshot(), took: Clock.monotonic() - start }
   }
 }
@@ -321,7 +321,7 @@ test "P7 to P9: they hold over many runs, wherever the disk or the power fails" 
   fails_twice = each(false, true)
   var rng = random.new(seed), witness = Witness {}, most_closed = 0
   for _ in 0..8 {
-    earlier = ledger.open("book")
+    earlier = ledger.open("my.ledger")
     settled = settled_calls(earlier.1)
     expect earlier.1.closed.size <= most_closed
     for name, register in witness.maybe_published {
@@ -357,15 +357,20 @@ test "P7 to P9: they hold over many runs, wherever the disk or the power fails" 
 test "a new ledger doesn't change the report" (story: u64, workers: Workers, tries: Tries)
     with Fs, Disk, FileInfo, FileControl = FakeDisk.new() {
   text = samples.scenario_text(story, story, deadline_ms - 200)
-  outcome = run_spied(text, workers, tries, earlier: ledger.open("book"))
+  outcome = run_spied(text, workers, tries, earlier: ledger.open("my.ledger"))
   expect report.text_of(outcome.intake) == untimed_report(scenario.parse(text).script, tries)
 }
 
-// Makes "book" a ledger in which each of the sample registers is open, and ready to publish.
+// Makes "my.ledger" a ledger in which each of the sample registers is open, and ready to publish.
 fn make_all_ready() {
   declarations = samples.registers.map(((name, pages)) => "register {name} {pages}\n").join("")
   scans = samples.whole_batch().map(it => " {it.name}:{it.page}:{it.scan}").join("")
-  _ = run_spied("{declarations}batch 0 ok{scans}\nbatch 0 fail", 1, 1, earlier: ledger.open("book"))
+  _ = run_spied(
+    "{declarations}batch 0 ok{scans}\nbatch 0 fail",
+    1,
+    1,
+    earlier: ledger.open("my.ledger"),
+  )
 }
 
 test "R21: whichever call to the disk fails once, the ledger agrees with the report" (
@@ -383,15 +388,15 @@ test "R21: whichever call to the disk fails once, the ledger agrees with the rep
 
   var calls = 0
   loop {
-    io.remove("book")
+    io.remove("my.ledger")
     if not is_new { make_all_ready() }
-    earlier = ledger.open("book")
+    earlier = ledger.open("my.ledger")
     Fs.failing_calls = [calls]
     reported = run_spied(text, workers, 1, earlier: earlier).intake
     if not Fs.failing_calls.is_empty() { return }
 
     Disk.restart(rng.below(10))
-    found = ledger.history_in_book()
+    found = ledger.history_in_ledger()
     for name, status in reported.statuses {
       expect found.closed.get(name)
         == if status is :published | :unknown { some(status) } else { none }

@@ -11,11 +11,11 @@ import time
 def start(scenario, *faults, on_ledger_only=False):
     with open("s.txt", "w") as file:
         file.write(scenario)
-    command = [os.environ["PROGRAM"], "--tries", "1", "--ledger", "book", "s.txt"]
+    command = [os.environ["PROGRAM"], "--tries", "1", "--ledger", "my.ledger", "s.txt"]
     if faults:
         options = [f"--inject={fault}" for fault in faults]
         if on_ledger_only:
-            options += ["-P", "book", "-P", os.path.realpath("book")]
+            options += ["-P", "my.ledger", "-P", os.path.realpath("my.ledger")]
         command = ["strace", "-f", "--quiet=all", "-o", "trace", *options, *command]
     return subprocess.Popen(command, stdout=subprocess.PIPE, stderr=subprocess.PIPE, text=True)
 
@@ -30,7 +30,7 @@ def run(scenario, *faults):
 
 
 def test_failed_sync():
-    message = "ledger: book: the system reported an error\n"
+    message = "ledger: my.ledger: the system reported an error\n"
     assert run("register a 1")[0] == 1
     assert run("", "fsync:error=EIO") == (3, "", message)
     code, _, error = run("batch 0 ok a:1:a1", "fsync:error=EIO:when=3+")
@@ -44,13 +44,13 @@ def new_ledger():
 
 
 def remove_ledger():
-    if os.path.exists("book"):
-        os.remove("book")
+    if os.path.exists("my.ledger"):
+        os.remove("my.ledger")
 
 
 def damage_ledger():
     new_ledger()
-    os.truncate("book", 30)
+    os.truncate("my.ledger", 30)
 
 
 def trace():
@@ -59,7 +59,7 @@ def trace():
 
 
 def expect_one_line(error):
-    assert error.startswith("ledger: book: ") and error.count("\n") == 1, error
+    assert error.startswith("ledger: my.ledger: ") and error.count("\n") == 1, error
 
 
 def test_each_call_fails():
@@ -69,7 +69,7 @@ def test_each_call_fails():
         (remove_ledger, "register a 1\nbatch 0 ok a:1:a1", (0, "")),
         (new_ledger, "publish a 0 fail\npublish b 0 fail", (1, "")),
         (new_ledger, "register a 2", (3, "conflict: a\n")),
-        (damage_ledger, "", (3, "ledger: book: damaged\n")),
+        (damage_ledger, "", (3, "ledger: my.ledger: damaged\n")),
     ]:
         for call in calls:
             for turn in itertools.count(1):
@@ -98,10 +98,10 @@ def test_removed_during_each_sync():
         process = start("publish a 300 ok", "fsync:delay_enter=300ms")
         while process.poll() is None and trace().count("fsync(") < turn:
             time.sleep(0.01)
-        os.remove("book")
+        os.remove("my.ledger")
         code, _, error = finish(process)
-        assert error == "ledger: book: moved, removed, replaced or written over during the run\n", error
-        assert code == 5 and not os.path.exists("book")
+        assert error == "ledger: my.ledger: moved, removed, replaced or written over during the run\n", error
+        assert code == 5 and not os.path.exists("my.ledger")
 
 
 def test_one_passing_failure():

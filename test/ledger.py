@@ -117,9 +117,9 @@ def test_no_room():
 
 def test_recount_with_no_ledger():
     os.mkdir("empty")
-    assert run("empty/book", ["recount ash 1"]) == (3, [], "conflict: ash\n")
+    assert run("empty/my.ledger", ["recount ash 1"]) == (3, [], "conflict: ash\n")
     assert os.listdir("empty") == []
-    assert run("no/book", ["recount ash 1"]) == (3, [], "ledger: no/book: no such file or folder\n")
+    assert run("no/my.ledger", ["recount ash 1"]) == (3, [], "ledger: no/my.ledger: no such file or folder\n")
 
 
 def test_lost_ledger():

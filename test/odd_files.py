@@ -67,8 +67,8 @@ def test_every_kind_of_name():
                 expect_refused(ledger, run(ledger, scenario))
 
     # An absent file is created, and a link to an ordinary one is followed.
-    os.symlink("book", "link")
-    assert run("book", "register a 1\n")[0] == 1
+    os.symlink("my.ledger", "link")
+    assert run("my.ledger", "register a 1\n")[0] == 1
     assert run("link", "batch 0 ok a:1:a1\n")[0] == 0
 
 
