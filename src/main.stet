@@ -8,7 +8,7 @@ import ./history { Conflict }
 import ./intake { Intake }
 import ./ledger { Ledger, Problem }
 import ./limits { Limits, Page }
-import ./options { Options }
+import ./options { CommandLine, Options }
 import ./outside { Outside }
 import ./player { Lines, Player }
 import ./report
@@ -25,23 +25,20 @@ const lost_output: u8 = 101
 claim never uses Outside except [runner.run]
 
 fn main() -> u8 {
-  arguments = Env.args()
-  Options { limits, ledger_at } = options.parse(arguments.map(argument => "{argument}")) catch e {
+  CommandLine { options, scenario_path } = options.parse(Env.args()) catch e {
     return io.report(bad_usage, "usage: {unquoted_line(e.reason)}")
   }
 
-  path = arguments[arguments.size - 1]
-  file = io.reader("{path}").read_all() catch _ {
-    return io.report(bad_scenario, "missing: {unquoted_line(path)}")
+  file = io.reader("{scenario_path}").read_all() catch _ {
+    return io.report(bad_scenario, "missing: {unquoted_line(scenario_path)}")
   }
 
-  ledger_path = ledger_at.map(at => arguments[at])
-
   // The signals stay caught while the report is printed, since a later stop is ignored.
-  sockets.receive_signals([:int, :term], signals => play(file, ledger_path, limits, signals))
+  sockets.receive_signals([:int, :term], signals => play(file, options, signals))
 }
 
-fn play(file: [u8], ledger_path: Setting?, limits: Limits, signals: SignalQueue) -> u8 {
+fn play(file: [u8], options: Options, signals: SignalQueue) -> u8 {
+  Options { limits, ledger_path } = options
   Scenario { registers, recounts, script } = scenario.parse(file) catch e {
     return io.report(bad_scenario, "malformed: line {e.line_number}")
   }

@@ -1,11 +1,13 @@
 // The command line. It's read by hand because std/cli accepts more than SPEC.md does, such as
 // `--tries=2` and options after the operand.
+import system { Setting }
 import ./limits { DeadlineMs, Limits, Tries, Workers, parse_number }
 
 pub data UsageError { reason: Text }
 
-// `ledger_at` is FILE's place among the arguments, since only an argument itself can name a file.
-pub data Options { limits: Limits = Limits {}, ledger_at: Int? = none }
+pub data CommandLine { options: Options, scenario_path: Setting }
+
+pub data Options { limits: Limits = Limits {}, ledger_path: Setting? = none }
 
 table Option | flag: Str    | takes: Str {
   workers    | "--workers"  | "a number from 1 to 16"
@@ -14,8 +16,7 @@ table Option | flag: Str    | takes: Str {
   ledger     | "--ledger"   | "a path"
 }
 
-// If this succeeds, the last argument is SCENARIO.
-pub fn parse(arguments: [Text]) -> Options {
+pub fn parse(arguments: [Setting]) -> CommandLine {
   var options = Options {}, seen = List<Option>(), rest = arguments
   while rest.first() is some(flag) and flag.starts_with("-") {
     option = Option.all.first_where(known => known.flag == flag)
@@ -24,25 +25,23 @@ pub fn parse(arguments: [Text]) -> Options {
     seen.push(option)
 
     value = rest.get(1) else fail UsageError { reason: "{flag} needs a value" }
-    if option is :ledger { options.ledger_at = arguments.size - rest.size + 1 }
-    options.limits = with_option(options.limits, option, value)
+    options = with_option(options, option, value)
       else fail UsageError { reason: "{flag} takes {option.takes}" }
     rest = rest[2..]
   }
 
-  if rest.size != 1 {
-    fail UsageError { reason: "expected one SCENARIO, after any options" }
+  [scenario_path] = rest else fail UsageError { reason: "expected one SCENARIO, after any options" }
+  CommandLine { options, scenario_path }
+}
+
+// Returns none if the option doesn't take that value.
+fn with_option(take options: Options, option: Option, value: Setting) -> Options? {
+  match option {
+    :workers => options.limits.workers = try Workers.of(try parse_number(value))
+    :deadline => options.limits.deadline_ms = try DeadlineMs.of(try parse_number(value))
+    :tries => options.limits.tries = try Tries.of(try parse_number(value))
+    :ledger => options.ledger_path = value
   }
 
   options
-}
-
-fn with_option(limits: Limits, option: Option, value: Str) -> Limits? {
-  number = parse_number(value)
-  match option {
-    :workers => Limits { ..limits, workers: try Workers.of(try number) }
-    :deadline => Limits { ..limits, deadline_ms: try DeadlineMs.of(try number) }
-    :tries => Limits { ..limits, tries: try Tries.of(try number) }
-    :ledger => limits
-  }
 }

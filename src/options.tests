@@ -1,4 +1,6 @@
-fn parse_line(line: Str) -> Limits { parse(line.words().map(word => copy word)).limits }
+import system { any_setting }
+
+fn parse_line(line: Str) -> Limits { parse(line.words().map(any_setting)).options.limits }
 
 test "options come in any order, and have defaults" {
   expect parse_line("s") == Limits { workers: 4, deadline_ms: 5000, tries: 3 }
@@ -9,9 +11,10 @@ test "options come in any order, and have defaults" {
 }
 
 test "the argument after --ledger is its file" {
-  expect parse(["s"]).ledger_at is none
-  expect parse(["--tries", "2", "--ledger", "--tries", "s"])
-    == Options { limits: Limits { tries: 2 }, ledger_at: 3 }
+  expect parse(["s"]).options.ledger_path is none
+  CommandLine { options, scenario_path } = parse(["--tries", "2", "--ledger", "--tries", "s"])
+  expect options.limits == Limits { tries: 2 } and scenario_path == "s"
+  expect options.ledger_path is some(path) and path == "--tries"
 }
 
 test "anything else is a usage error" {
