@@ -1,4 +1,5 @@
 import random
+import ./exit_codes
 import ./model { Model }
 import ./report
 import ./samples { pick }
@@ -289,7 +290,7 @@ fn Pair.take_step(edit self, edit rng: random.Rng) {
   expect @intake.is_done() == @model.is_done()
   if @model.is_done() {
     expect report.text_of(@intake) == @model.report()
-    expect report.exit_code(@intake) == @model.exit_code()
+    expect exit_codes.of_run(@intake) == @model.exit_code()
   }
 }
 

@@ -4,6 +4,7 @@
 import io
 import sockets { SignalQueue }
 import system { Setting, unquoted_line }
+import ./exit_codes
 import ./history { Conflict }
 import ./intake { Intake }
 import ./ledger { Ledger, Problem }
@@ -15,22 +16,16 @@ import ./report
 import ./runner
 import ./scenario { Scenario }
 
-const bad_usage: u8 = 2
-const bad_scenario: u8 = 3
-const bad_ledger: u8 = 3
-const recording_failed: u8 = 5
-const lost_output: u8 = 101
-
 // Every call to the outside is made by the runner, whose claims then cover them all.
 claim never uses Outside except [runner.run]
 
 fn main() -> u8 {
   CommandLine { options, scenario_path } = options.parse(Env.args()) catch e {
-    return io.report(bad_usage, "usage: {unquoted_line(e.reason)}")
+    return io.report(exit_codes.bad_usage, "usage: {unquoted_line(e.reason)}")
   }
 
   file = io.reader("{scenario_path}").read_all() catch _ {
-    return io.report(bad_scenario, "missing: {unquoted_line(scenario_path)}")
+    return io.report(exit_codes.bad_scenario, "missing: {unquoted_line(scenario_path)}")
   }
 
   // The signals stay caught while the report is printed, since a later stop is ignored.
@@ -40,13 +35,14 @@ fn main() -> u8 {
 fn play(file: [u8], options: Options, signals: SignalQueue) -> u8 {
   Options { limits, ledger_path } = options
   Scenario { registers, recounts, script } = scenario.parse(file) catch e {
-    return io.report(bad_scenario, "malformed: line {e.line_number}")
+    return io.report(exit_codes.bad_scenario, "malformed: line {e.line_number}")
   }
 
   var (intake, ledger) = begin(registers, recounts, ledger_path, limits) catch e {
     return match e {
-      Problem(problem) => report_ledger(bad_ledger, ledger_path, problem)
-      Conflict(conflict) => io.report(bad_scenario, "conflict: {unquoted_line(conflict.name)}")
+      Problem(problem) => report_ledger(exit_codes.bad_ledger, ledger_path, problem)
+      Conflict(conflict) =>
+        io.report(exit_codes.conflict, "conflict: {unquoted_line(conflict.name)}")
     }
   }
 
@@ -57,11 +53,11 @@ fn play(file: [u8], options: Options, signals: SignalQueue) -> u8 {
   if take ledger is some(open) { open.close() }
 
   io.with_stdout(add => report.write(ending.intake, add)) catch e {
-    return io.report(lost_output, "the report is incomplete: {e}")
+    return io.report(exit_codes.lost_output, "the report is incomplete: {e}")
   }
 
-  problem = ending.ledger_problem else return report.exit_code(ending.intake)
-  report_ledger(recording_failed, ledger_path, problem)
+  problem = ending.ledger_problem else return exit_codes.of_run(ending.intake)
+  report_ledger(exit_codes.recording_failed, ledger_path, problem)
 }
 
 // The state that the run starts in, and its ledger if it has one.

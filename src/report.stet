@@ -54,8 +54,3 @@ fn missing_pages(register: Register) -> List<Text> {
 
   pages
 }
-
-pub fn exit_code(intake: Intake) -> u8 {
-  if intake.events.stopped { return 4 }
-  if intake.statuses.all((_, status) => status is :published) { 0 } else { 1 }
-}

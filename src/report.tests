@@ -1,3 +1,4 @@
+import ./exit_codes
 import ./limits { Limits, Page }
 import ./outside { Delivery }
 
@@ -14,7 +15,7 @@ test "registers are listed in byte order, with all their pages and joins" {
   _ = intake.finish_check(0, :reject)
   intake.finish_feed_call(:end)
 
-  expect exit_code(intake) == 1
+  expect exit_codes.of_run(intake) == 1
   expect text_of(intake) == """
     Yew: held missing 1
       page 1 missing
@@ -32,6 +33,6 @@ test "registers are listed in byte order, with all their pages and joins" {
 test "with no registers there's only the last line" {
   var intake = Intake.new(Map(), Limits {})
   intake.finish_feed_call(:end)
-  expect exit_code(intake) == 0
+  expect exit_codes.of_run(intake) == 0
   expect text_of(intake) == "deliveries: accepted 0, repeated 0, refused 0\n"
 }
