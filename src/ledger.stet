@@ -10,14 +10,18 @@
 import bytes
 import crc
 import io
+import system { Setting }
 import ./history { Entry, History }
 
 const magic: [u8] = "intake ledger 1\n"
 const header_size = magic.size + 8 + 4
 
-pub type Problem = disk(io.Error) | in_use | not_a_ledger | damaged | lost
+// `path` is FILE as the command line gave it.
+pub data Problem { path: Text, reason: Reason }
 
-pub fn Problem.reason(self) -> Text {
+pub type Reason = disk(io.Error) | in_use | not_a_ledger | damaged | lost
+
+pub fn Reason.message(self) -> Text {
   match self {
     :disk(error) => "{error.reason}"
     :in_use => "in use by another run"
@@ -25,10 +29,6 @@ pub fn Problem.reason(self) -> Text {
     :damaged => "damaged"
     :lost => "moved, removed, replaced or written over during the run"
   }
-}
-
-fn on_disk<T: Any>(work: fn() -> T fails Problem | io.Error) -> T fails Problem {
-  work() catch io.Error(error) { fail Problem.disk(error) }
 }
 
 data Header { end: Size = header_size, checksum: u32 = 0 }
@@ -56,7 +56,11 @@ fn PossibleHeaders.note_sync(edit self, header: Header) {
 }
 
 // Where a run opened its ledger, and which file was there. It never changes.
-pub type Location { path: Path, identity: io.Stat }
+pub type Location { path: Setting, identity: io.Stat }
+
+fn Location.problem(self, take reason: Reason) -> Problem {
+  Problem { path: copy Str(@path), reason }
+}
 
 // No other run can open the file until this is closed.
 pub unique type Ledger {
@@ -83,8 +87,8 @@ fn close_quietly(take file: io.File) {
 // Opening
 
 // Creates the ledger if it's absent, and otherwise changes none of its bytes.
-pub fn open(path: Path) -> (Ledger, History) fails Problem {
-  while_opening(() => {
+pub fn open(path: Setting) -> (Ledger, History) fails Problem {
+  while_opening(path, () => {
     create_if_absent(path)
     var (ledger, history) = load(path)
     ledger.make_durable() catch e {
@@ -99,36 +103,46 @@ pub fn open(path: Path) -> (Ledger, History) fails Problem {
 type Abandoned {}
 
 // Whether `open` would create the ledger. It creates none itself, but fails if none could be.
-pub fn would_create(path: Path) -> Bool fails Problem {
-  while_opening(() => {
-    if io.exists(path) { return false }
+pub fn would_create(path: Setting) -> Bool fails Problem {
+  while_opening(path, () => {
+    if io.exists("{path}") { return false }
 
     // An abandoned save makes a helper file beside the path, and removes it again.
-    io.save_with(path, _ => fail Abandoned {}) catch Abandoned(_) {}
+    io.save_with("{path}", _ => fail Abandoned {}) catch Abandoned(_) {}
     true
   })
 }
 
-// Until a run has the lock, a busy file means that another run has it.
-fn while_opening<T: Any>(work: fn() -> T fails Problem | io.Error) -> T fails Problem {
-  on_disk(() => work() catch io.Error { reason: :busy, .. } { fail Problem.in_use })
+// Turns any failure of the work into a problem. A file that's busy is in use by another run.
+fn while_opening<T: Any>(path: Str, work: fn() -> T fails Problem | Reason | io.Error) -> T
+    fails Problem {
+  work() catch e {
+    match e {
+      Problem(problem) => fail problem
+      Reason(reason) => fail Problem { path, reason }
+      io.Error(error) => fail Problem {
+        path,
+        reason: if error.reason is :busy { :in_use } else { :disk(error) },
+      }
+    }
+  }
 }
 
 // A new file appears whole, and none is ever replaced, so all runs lock the same one.
-fn create_if_absent(path: Path) {
-  if io.exists(path) { return }
-  io.save_new(path, Header {}.encode(), wait: 0s) catch io.Error { reason: :exists, .. } {}
+fn create_if_absent(path: Setting) {
+  if io.exists("{path}") { return }
+  io.save_new("{path}", Header {}.encode(), wait: 0s) catch io.Error { reason: :exists, .. } {}
 }
 
 // Takes the file for this run and reads it, without writing to it.
-fn load(path: Path) -> (Ledger, History) {
-  file = io.open_to_write(path, create: false)
+fn load(path: Setting) -> (Ledger, History) {
+  file = io.open_to_write("{path}", create: false)
   {
     location = Location { path, identity: identify(file) }
     file.lock(wait: 0s)
     original = read_header(file)
     history = read_history(file, original)
-    syncer = io.open(path)
+    syncer = io.open("{path}")
     Headers.note_sync(original)
     (Ledger { file, syncer, location, original }, history)
   } catch e {
@@ -141,20 +155,20 @@ fn load(path: Path) -> (Ledger, History) {
 // shows that the file can be written, and that the path still led to it for the syncer.
 fn Ledger.make_durable(edit self) {
   @write_header(@original)
-  io.sync_parent(@location.path)
+  io.sync_parent("{@location.path}")
 }
 
 // Refuses all but an ordinary file, since reading a pipe or a terminal could wait forever.
 fn identify(file: io.File) -> io.Stat {
   identity = file.stat()
-  if identity.kind is not :file { fail Problem.not_a_ledger }
+  if identity.kind is not :file { fail Reason.not_a_ledger }
   identity
 }
 
 fn read_header(file: io.File) -> Header {
-  start = file.read_exact(0, header_size) else fail Problem.not_a_ledger
-  fields = start.strip_prefix(magic) else fail Problem.not_a_ledger
-  decode_header(fields) else fail Problem.damaged
+  start = file.read_exact(0, header_size) else fail Reason.not_a_ledger
+  fields = start.strip_prefix(magic) else fail Reason.not_a_ledger
+  decode_header(fields) else fail Reason.damaged
 }
 
 fn decode_header(fields: [u8]) -> Header? {
@@ -162,14 +176,14 @@ fn decode_header(fields: [u8]) -> Header? {
 }
 
 fn read_history(file: io.File, header: Header) -> History {
-  if not (header_size <= header.end <= file.size()) { fail Problem.damaged }
-  body = file.read_exact(header_size, header.end - header_size) else fail Problem.damaged
-  if crc.crc32c(0, body) != header.checksum { fail Problem.damaged }
+  if not (header_size <= header.end <= file.size()) { fail Reason.damaged }
+  body = file.read_exact(header_size, header.end - header_size) else fail Reason.damaged
+  if crc.crc32c(0, body) != header.checksum { fail Reason.damaged }
 
   var history = History.new(), at = 0
   while at < body.size {
-    entry = bytes.try_decode_at<Entry>(body, edit at) else fail Problem.damaged
-    if not history.apply(entry) { fail Problem.damaged }
+    entry = bytes.try_decode_at<Entry>(body, edit at) else fail Reason.damaged
+    if not history.apply(entry) { fail Reason.damaged }
   }
 
   history
@@ -185,34 +199,42 @@ pub fn Ledger.append(edit self, entries: [Entry]) fails Problem {
   Header { end, checksum } = Headers.synced()
 
   @cut_tail()
-  on_disk(() => {
+  {
     @write_entries(end, added)
     @write_header(Header { end: end + added.size, checksum: crc.crc32c(checksum, added) })
-  })
+  } catch io.Error(error) {
+    fail @location.problem(:disk(error))
+  }
 }
 
 // Drops all that this run has appended, at once. Their bytes stay until `cut_tail`.
-pub fn Ledger.roll_back(edit self) fails Problem { on_disk(() => @write_header(@original)) }
+pub fn Ledger.roll_back(edit self) fails Problem {
+  @write_header(@original) catch io.Error(error) { fail @location.problem(:disk(error)) }
+}
 
 // Removes what's past the end. Writing over it isn't enough, since a block whose sync failed can
 // stay lost.
 pub fn Ledger.cut_tail(edit self) fails Problem {
   end = Headers.synced().end
-  on_disk(() => {
+  {
     if @file.size() <= end { return }
     @location.confirm()
     @file.resize(end)
-  })
+  } catch io.Error(error) {
+    fail @location.problem(:disk(error))
+  }
 }
 
 // Undoes a change that failed. No other change may follow a failure until this has succeeded.
 pub fn Ledger.recover(edit self) fails Problem {
-  on_disk(() => {
+  {
     // Once a sync has failed, so does every other through that handle.
     @location.confirm()
-    close_quietly(replace(edit @syncer, io.open(@location.path)))
+    close_quietly(replace(edit @syncer, io.open("{@location.path}")))
     @write_header(Headers.synced())
-  })
+  } catch io.Error(error) {
+    fail @location.problem(:disk(error))
+  }
 }
 
 fn Ledger.write_entries(edit self, at: Size, encoded: [u8]) {
@@ -221,7 +243,7 @@ fn Ledger.write_entries(edit self, at: Size, encoded: [u8]) {
   @syncer.sync()
 
   // A copy from just before has the same header, so `confirm` wouldn't show that it was put back.
-  if @file.read_exact(at, encoded.size) != encoded { fail Problem.lost }
+  if @file.read_exact(at, encoded.size) != encoded { fail @location.problem(:lost) }
 }
 
 fn Ledger.write_header(edit self, header: Header) {
@@ -236,15 +258,16 @@ fn Ledger.write_header(edit self, header: Header) {
 
 // Fails unless the path still leads to that ledger. This doesn't wait, or read the entries.
 pub fn Location.confirm(self) fails Problem {
-  if not on_disk(() => @is_there()) { fail Problem.lost }
+  is_there = @is_there() catch error { fail @problem(:disk(error)) }
+  if not is_there { fail @problem(:lost) }
 }
 
 fn Location.is_there(self) -> Bool {
-  found = io.stat(@path) else return false
+  found = io.stat("{@path}") else return false
   headers = Headers.all()
   if not found.is_same_file(@identity) or headers.any(it => it.end > found.size) { return false }
 
-  file = io.open(@path)
+  file = io.open("{@path}")
   start = file.read_exact(0, header_size) catch error {
     close_quietly(file)
     fail error
@@ -259,10 +282,12 @@ fn Location.is_there(self) -> Bool {
 pub fn Ledger.confirm_whole(self) fails Problem {
   header = Headers.synced()
   var checksum: u32 = 0
-  on_disk(() => @file.read_with(at: header_size, max_bytes: header.end - header_size, piece => {
+  @file.read_with(at: header_size, max_bytes: header.end - header_size, piece => {
     checksum = crc.crc32c(checksum, piece)
-  }))
+  }) catch error {
+    fail @location.problem(:disk(error))
+  }
 
-  if checksum != header.checksum { fail Problem.lost }
+  if checksum != header.checksum { fail @location.problem(:lost) }
   @location.confirm()
 }

@@ -36,7 +36,11 @@ test "a ledger is created empty, and gives back what each run recorded" {
 
 test "asking whether a ledger would be created leaves no file" {
   expect would_create("my.ledger") and Fs.files.is_empty()
-  expect would_create("no/my.ledger") fails Problem.disk(io.Error { reason: :missing, .. })
+  expect would_create("no/my.ledger") fails Problem {
+    reason: :disk(io.Error { reason: :missing, .. }),
+    ..,
+  }
+
   run_recording([])
   expect not would_create("my.ledger")
 }
@@ -61,7 +65,7 @@ test "a ledger from before there were recounts opens, and takes one" {
 
 test "only one run has a ledger at a time" {
   (first, _) = open("my.ledger")
-  expect history_in_ledger() fails Problem.in_use
+  expect history_in_ledger() fails Problem { reason: :in_use, .. }
   first.close()
   _ = history_in_ledger()
 }
@@ -69,7 +73,7 @@ test "only one run has a ledger at a time" {
 test "any other file is refused, and left as it was" {
   text = each("", "intake", "register ash 1\nbatch 0 ok ash:1:a1\n")
   io.save("my.ledger", text)
-  expect history_in_ledger() fails Problem.not_a_ledger
+  expect history_in_ledger() fails Problem { reason: :not_a_ledger, .. }
   expect io.read_text("my.ledger") == text
 }
 
@@ -82,24 +86,24 @@ test "every changed byte and every cut is noticed" {
       changed[at] ^= mask
       io.save("my.ledger", changed)
       if at < magic.size {
-        expect history_in_ledger() fails Problem.not_a_ledger
+        expect history_in_ledger() fails Problem { reason: :not_a_ledger, .. }
       } else {
-        expect history_in_ledger() fails Problem.damaged
+        expect history_in_ledger() fails Problem { reason: :damaged, .. }
       }
     }
 
     io.save("my.ledger", whole[..at])
     if at < header_size {
-      expect history_in_ledger() fails Problem.not_a_ledger
+      expect history_in_ledger() fails Problem { reason: :not_a_ledger, .. }
     } else {
-      expect history_in_ledger() fails Problem.damaged
+      expect history_in_ledger() fails Problem { reason: :damaged, .. }
     }
   }
 }
 
 test "entries that make no sense are damage, even with the right checksum" {
   run_recording([[:accepted("ash", 1, "a")]])
-  expect history_in_ledger() fails Problem.damaged
+  expect history_in_ledger() fails Problem { reason: :damaged, .. }
 }
 
 test "what's past the end is ignored, and then removed by the next record" {

@@ -40,7 +40,7 @@ fn play(file: [u8], options: Options, signals: SignalQueue) -> u8 {
 
   var (intake, ledger) = begin(registers, recounts, ledger_path, limits) catch e {
     return match e {
-      Problem(problem) => report_ledger(exit_codes.bad_ledger, ledger_path, problem)
+      Problem(problem) => report_ledger(exit_codes.bad_ledger, problem)
       Conflict(conflict) =>
         io.report(exit_codes.conflict, "conflict: {unquoted_line(conflict.name)}")
     }
@@ -57,7 +57,7 @@ fn play(file: [u8], options: Options, signals: SignalQueue) -> u8 {
   }
 
   problem = ending.ledger_problem else return exit_codes.of_run(ending.intake)
-  report_ledger(exit_codes.recording_failed, ledger_path, problem)
+  report_ledger(exit_codes.recording_failed, problem)
 }
 
 // The state that the run starts in, and its ledger if it has one.
@@ -70,11 +70,11 @@ fn begin(
   // With no ledger yet, every recount is a conflict, which mustn't leave a new FILE behind.
   if recounts.keys().min() is some(name) {
     path = ledger_path else fail Conflict { name }
-    if ledger.would_create("{path}") { fail Conflict { name } }
+    if ledger.would_create(path) { fail Conflict { name } }
   }
 
   path = ledger_path else return (Intake.new(declared, limits), none)
-  var (ledger, history) = ledger.open("{path}")
+  var (ledger, history) = ledger.open(path)
   added = history.declare(declared, recounts) catch conflict {
     ledger.close()
     fail conflict
@@ -83,7 +83,7 @@ fn begin(
   (Intake.resume(history, added, limits), ledger)
 }
 
-fn report_ledger(code: u8, ledger_path: Setting?, problem: Problem) -> u8 {
-  path = ledger_path else panic("only a ledger has problems")
-  io.report(code, "ledger: {unquoted_line(path)}: {unquoted_line(problem.reason())}")
+fn report_ledger(code: u8, problem: Problem) -> u8 {
+  Problem { path, reason } = problem
+  io.report(code, "ledger: {unquoted_line(path)}: {unquoted_line(reason.message())}")
 }

@@ -53,7 +53,7 @@ fn Trouble.failure(self) -> Problem? { @problem }
 
 // The first problem is the one to report, unless the ledger turns out to be lost.
 fn Trouble.note_failure(edit self, take problem: Problem) {
-  if @problem is none or problem is :lost { @problem = problem }
+  if @problem is none or problem.reason is :lost { @problem = problem }
 }
 
 type Runner {
@@ -111,14 +111,15 @@ fn Runner.work_and_record(self, edit ledger: Ledger?) {
 fn finish_recording(edit recorder: Recorder, edit ledger: Ledger) {
   // There's a second try exactly if the disk failed, and it's given all that's still unrecorded.
   claim Recorder.record_again.calls.size
-    == if Recording.failure returned some(:disk(_)) { 1 } else { 0 }
+    == if Recording.failure returned some(Problem { reason: :disk(_), .. }) { 1 } else { 0 }
   claim before Recorder.record_again(_, _, entries) {
     last Desk.unrecorded_entries returned given and given == entries
   }
 
   match Recording.failure() {
     none => ledger.confirm_whole()
-    some(:disk(_)) => recorder.record_again(edit ledger, Desk.unrecorded_entries())
+    some(Problem { reason: :disk(_), .. }) =>
+      recorder.record_again(edit ledger, Desk.unrecorded_entries())
     some(_) => {}
   }
 }
