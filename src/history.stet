@@ -200,7 +200,7 @@ pub fn History.declare(
       and (identical(register, before) or (recounts.has(name) and not @closed.has(name)))
   }
 
-  if @least_conflict(declared, recounts) is some(name) { fail Conflict { name } }
+  @refuse_conflicts(declared, recounts)
 
   var entries = List<Entry>()
   for name, pages in declared {
@@ -241,6 +241,11 @@ pub fn History.declare(
   }
 
   entries
+}
+
+// Fails if any of SCENARIO's lines is a conflict (R19). With no ledger, the history is empty.
+pub fn History.refuse_conflicts(self, declared: Map<Text, Page>, recounts: Map<Text, Page>) {
+  if @least_conflict(declared, recounts) is some(name) { fail Conflict { name } }
 }
 
 fn History.least_conflict(self, declared: Map<Text, Page>, recounts: Map<Text, Page>) -> Text? {

@@ -6,15 +6,14 @@ import sockets { SignalQueue }
 import system { Setting, unquoted_line }
 import ./exit_codes
 import ./history { Conflict }
-import ./intake { Intake }
-import ./ledger { Ledger, Problem }
-import ./limits { Limits, Page }
+import ./ledger { Problem }
 import ./options { CommandLine, Options }
 import ./outside { Outside }
 import ./player { Lines, Player }
 import ./report
 import ./runner
 import ./scenario { Scenario }
+import ./start
 
 // Every call to the outside is made by the runner, whose claims then cover them all.
 claim never uses Outside except [runner.run]
@@ -33,12 +32,11 @@ fn main() -> u8 {
 }
 
 fn play(file: [u8], options: Options, signals: SignalQueue) -> u8 {
-  Options { limits, ledger_path } = options
   Scenario { registers, recounts, script } = scenario.parse(file) catch e {
     return io.report(exit_codes.bad_scenario, "malformed: line {e.line_number}")
   }
 
-  var (intake, ledger) = begin(registers, recounts, ledger_path, limits) catch e {
+  var (intake, ledger) = start.begin(registers, recounts, options) catch e {
     return match e {
       Problem(problem) => report_ledger(exit_codes.bad_ledger, problem)
       Conflict(conflict) =>
@@ -47,7 +45,7 @@ fn play(file: [u8], options: Options, signals: SignalQueue) -> u8 {
   }
 
   ending = with Lines = script, Outside = Player {} {
-    runner.run(intake, edit ledger, limits, signals)
+    runner.run(intake, edit ledger, options.limits, signals)
   }
 
   if take ledger is some(open) { open.close() }
@@ -58,29 +56,6 @@ fn play(file: [u8], options: Options, signals: SignalQueue) -> u8 {
 
   problem = ending.ledger_problem else return exit_codes.of_run(ending.intake)
   report_ledger(exit_codes.recording_failed, problem)
-}
-
-// The state that the run starts in, and its ledger if it has one.
-fn begin(
-  declared: Map<Text, Page>,
-  recounts: Map<Text, Page>,
-  ledger_path: Setting?,
-  limits: Limits,
-) -> (Intake, Ledger?) {
-  // With no ledger yet, every recount is a conflict, which mustn't leave a new FILE behind.
-  if recounts.keys().min() is some(name) {
-    path = ledger_path else fail Conflict { name }
-    if ledger.would_create(path) { fail Conflict { name } }
-  }
-
-  path = ledger_path else return (Intake.new(declared, limits), none)
-  var (ledger, history) = ledger.open(path)
-  added = history.declare(declared, recounts) catch conflict {
-    ledger.close()
-    fail conflict
-  }
-
-  (Intake.resume(history, added, limits), ledger)
 }
 
 fn report_ledger(code: u8, problem: Problem) -> u8 {
