@@ -8,11 +8,15 @@ import ./checks { CheckId }
 import ./history { History }
 import ./limits { Tries, Workers }
 import ./model { Model }
+import ./options { Options }
 import ./player { Lines, Player }
 import ./register { Register }
 import ./report
 import ./samples
 import ./scenario { Reply, Script }
+import ./start { begin }
+
+with Fs, Disk, FileInfo, FileControl = FakeDisk.new()
 
 const deadline_ms = 1000
 
@@ -88,24 +92,26 @@ data Upsets { signal: Duration? = none, stall: Duration = forever }
 
 const stall_length = 1500ms
 
-fn run_spied(
-  text: Str,
-  workers: Workers,
-  tries: Tries,
-  upsets: Upsets = Upsets {},
-  take earlier: (Ledger, History)? = none,
-) -> Outcome {
+fn run_spied(text: Str, workers: Workers, tries: Tries, upsets: Upsets = Upsets {}) -> Outcome {
+  spy_on(text, Options { limits: Limits { workers, deadline_ms, tries } }, upsets, no_faults)
+}
+
+// Runs on "my.ledger". `set_faults` is called once that's open, so only recording meets them.
+fn run_spied_on_ledger(text: Str, workers: Workers, tries: Tries, set_faults: fn()) -> Outcome {
+  options = Options { limits: Limits { workers, deadline_ms, tries }, ledger_path: "my.ledger" }
+  spy_on(text, options, Upsets {}, set_faults)
+}
+
+fn no_faults() {}
+
+fn spy_on(text: Str, options: Options, upsets: Upsets, set_faults: fn()) -> Outcome {
   sim.set_max_delay(0ms)
   parsed = scenario.parse(text) catch _ { panic("it's malformed") }
-  limits = Limits { workers, deadline_ms, tries }
-  var (intake, ledger): (Intake, Ledger?) = if take earlier is some(opened) {
-    var (file, history) = take opened
-    added = history.declare(parsed.registers, parsed.recounts) catch _ { panic("it's a conflict") }
-    (Intake.resume(history, added, limits), some(file))
-  } else {
-    (Intake.new(parsed.registers, limits), none)
+  var (intake, ledger) = begin(parsed.registers, parsed.recounts, options) catch _ {
+    panic("it's a conflict, or the ledger doesn't open")
   }
 
+  set_faults()
   start = Clock.monotonic()
   with Lines = copy parsed.script,
       Tracing = Trace { start },
@@ -116,7 +122,7 @@ fn run_spied(
     ending = sockets.receive_signals(
       [:term],
       signals => tasks.cancel_when(
-        () => run(intake, edit ledger, limits, signals),
+        () => run(intake, edit ledger, options.limits, signals),
         () => stall_after(upsets.stall),
       ),
     )
@@ -315,34 +321,37 @@ fn with_recounts(take text: Text, take history: History, edit rng: random.Rng) -
   text
 }
 
-test "P7 to P9: they hold over many runs, wherever the disk or the power fails" (seed: u64)
-    with Fs, Disk, FileInfo, FileControl = FakeDisk.new() {
+test "P7 to P9: they hold over many runs, wherever the disk or the power fails" (seed: u64) {
   has_recounts = each(false, true)
   fails_twice = each(false, true)
   var rng = random.new(seed), witness = Witness {}, most_closed = 0
   for _ in 0..8 {
-    earlier = ledger.open("my.ledger")
-    settled = settled_calls(earlier.1)
-    expect earlier.1.closed.size <= most_closed
+    earlier = ledger.history_in_ledger()
+    settled = settled_calls(earlier)
+    expect earlier.closed.size <= most_closed
     for name, register in witness.maybe_published {
-      expect earlier.1.closed.has(name) and earlier.1.registers.get(name) == register
+      expect earlier.closed.has(name) and earlier.registers.get(name) == register
     }
 
     changes = rng.below(40)
     loses_power = rng.below(2) == 0
-    if loses_power { Disk.power_loss_after = changes } else { Fs.failing_changes = [changes] }
+    var failing_changes: List<Int> = if loses_power { [] } else { [changes] }
 
     // With an earlier failure, that one comes while recording is tried again.
     if fails_twice {
       gap = rng.below(min(changes, 14) + 1)
-      Fs.failing_changes = if loses_power { [changes - gap] } else { [changes - gap, gap] }
+      failing_changes = if loses_power { [changes - gap] } else { [changes - gap, gap] }
     }
 
     story = u64(rng.below(1_000_000))
     var text = samples.scenario_text(story, story, rng.below(2) * deadline_ms)
-    if has_recounts { text = with_recounts(text, earlier.1, edit rng) }
+    if has_recounts { text = with_recounts(text, earlier, edit rng) }
     workers = 1 + rng.below(2)
-    outcome = run_spied("{text}stop {rng.below(9000)}", workers, 1 + rng.below(2), earlier: earlier)
+    outcome = run_spied_on_ledger("{text}stop {rng.below(9000)}", workers, 1 + rng.below(2), () => {
+      Fs.failing_changes = failing_changes
+      if loses_power { Disk.power_loss_after = changes }
+    })
+
     expect outcome.trace.spans.all(span => not settled.has(span.call))
     expect_p5(outcome.trace, workers)
     witness.watch(outcome)
@@ -354,10 +363,9 @@ test "P7 to P9: they hold over many runs, wherever the disk or the power fails" 
   }
 }
 
-test "a new ledger doesn't change the report" (story: u64, workers: Workers, tries: Tries)
-    with Fs, Disk, FileInfo, FileControl = FakeDisk.new() {
+test "a new ledger doesn't change the report" (story: u64, workers: Workers, tries: Tries) {
   text = samples.scenario_text(story, story, deadline_ms - 200)
-  outcome = run_spied(text, workers, tries, earlier: ledger.open("my.ledger"))
+  outcome = run_spied_on_ledger(text, workers, tries, no_faults)
   expect report.text_of(outcome.intake) == untimed_report(scenario.parse(text).script, tries)
 }
 
@@ -365,19 +373,14 @@ test "a new ledger doesn't change the report" (story: u64, workers: Workers, tri
 fn make_all_ready() {
   declarations = samples.registers.map(((name, pages)) => "register {name} {pages}\n").join("")
   scans = samples.whole_batch().map(it => " {it.name}:{it.page}:{it.scan}").join("")
-  _ = run_spied(
-    "{declarations}batch 0 ok{scans}\nbatch 0 fail",
-    1,
-    1,
-    earlier: ledger.open("my.ledger"),
-  )
+  _ = run_spied_on_ledger("{declarations}batch 0 ok{scans}\nbatch 0 fail", 1, 1, no_faults)
 }
 
 test "R21: whichever call to the disk fails once, the ledger agrees with the report" (
   story: u64,
   workers: Workers,
   is_new: Bool,
-) with Fs, Disk, FileInfo, FileControl = FakeDisk.new() {
+) {
   set_time_limit(120s)
   var rng = random.new(story)
   var text = if is_new { samples.scenario_text(story, 0, 0) } else { "" }
@@ -390,9 +393,7 @@ test "R21: whichever call to the disk fails once, the ledger agrees with the rep
   loop {
     io.remove("my.ledger")
     if not is_new { make_all_ready() }
-    earlier = ledger.open("my.ledger")
-    Fs.failing_calls = [calls]
-    reported = run_spied(text, workers, 1, earlier: earlier).intake
+    reported = run_spied_on_ledger(text, workers, 1, () => { Fs.failing_calls = [calls] }).intake
     if not Fs.failing_calls.is_empty() { return }
 
     Disk.restart(rng.below(10))
