@@ -210,7 +210,7 @@ test "later entries wait for a recorded publish to begin" {
   expect intake.begin_publish(1) == :call_now and intake.should_record()
 }
 
-test "a stop during that wait holds the register, and leaves it open" {
+test "a stop while a publish waits for the ledger holds the register, and leaves it open" {
   var intake = about_to_publish()
   intake.stop()
   intake.mark_recorded(each(0, 1))
@@ -328,11 +328,13 @@ fn recount_both(
   entries
 }
 
-test "so do runs that go on from each other's entries, even if some are cut short" (seed: u64) {
+test "runs that go on from each other agree with the model, even if some are cut short" (
+  seed: u64,
+) {
   expect_series_like_model(seed, has_recounts: false)
 }
 
-test "and so do such runs with recounts" (seed: u64) {
+test "runs that go on from each other agree with the model when they make recounts" (seed: u64) {
   expect_series_like_model(seed, has_recounts: true)
 }
 

@@ -10,7 +10,7 @@ fn two_pages(first: State, second: State, join: State) -> Map<CheckId, Check> {
   Map.of(checks, check => (CheckId { kind: check.kind, page: check.page }, check))
 }
 
-test "the first reason that fits decides" {
+test "the first reason that fits decides why a register is held" {
   both = Set<Page>.of([1, 2])
   one = Set<Page>.of([1])
   bad = two_pages(:error, :reject, :waiting)

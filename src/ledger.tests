@@ -70,14 +70,14 @@ test "only one run has a ledger at a time" {
   _ = history_in_ledger()
 }
 
-test "any other file is refused, and left as it was" {
+test "a file that isn't a ledger is refused, and left as it was" {
   text = each("", "intake", "register ash 1\nbatch 0 ok ash:1:a1\n")
   io.save("my.ledger", text)
   expect history_in_ledger() fails Problem { reason: :not_a_ledger, .. }
   expect io.read_text("my.ledger") == text
 }
 
-test "every changed byte and every cut is noticed" {
+test "every changed byte and every cut of a ledger is noticed" {
   run_recording([history.sample(), [:publishing("bay")], [:published("bay")]])
   whole = io.read("my.ledger")
   for at in 0..whole.size {
@@ -106,7 +106,7 @@ test "entries that make no sense are damage, even with the right checksum" {
   expect history_in_ledger() fails Problem { reason: :damaged, .. }
 }
 
-test "what's past the end is ignored, and then removed by the next record" {
+test "what's past a ledger's end is ignored, and then removed by the next record" {
   run_recording([history.sample()])
   torn = concat([io.read("my.ledger"), "torn".repeat(100)])
   io.save("my.ledger", torn)

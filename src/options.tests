@@ -17,7 +17,7 @@ test "the argument after --ledger is its file" {
   expect options.ledger_path is some(path) and path == "--tries"
 }
 
-test "anything else is a usage error" {
+test "a bad option, or not exactly one SCENARIO, is a usage error" {
   line = each(
     "",
     "s t",

@@ -30,7 +30,7 @@ test "registers are listed in byte order, with all their pages and joins" {
     """
 }
 
-test "with no registers there's only the last line" {
+test "with no registers, the report has only its last line" {
   var intake = Intake.new(Map(), Limits {})
   intake.finish_feed_call(:end)
   expect exit_codes.of_run(intake) == 0

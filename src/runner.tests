@@ -321,7 +321,9 @@ fn with_recounts(take text: Text, take history: History, edit rng: random.Rng) -
   text
 }
 
-test "P7 to P9: they hold over many runs, wherever the disk or the power fails" (seed: u64) {
+test "P7 to P9: no disk or power failure repeats a publish or a recorded check, or skips a check" (
+  seed: u64,
+) {
   has_recounts = each(false, true)
   fails_twice = each(false, true)
   var rng = random.new(seed), witness = Witness {}, most_closed = 0

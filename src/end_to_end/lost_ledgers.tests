@@ -90,7 +90,7 @@ test "whenever a run loses its ledger, it begins no publish, leaves FILE alone a
   })
 }
 
-test "a copy from just before a record, put back while that's synced, is left whole"
+test "a ledger's copy from just before a record, put back during its sync, is left whole"
     with scenarios {
   with_scenario("", () => {
     process = start_on_slow_disk("batch 400 ok")
@@ -103,7 +103,7 @@ test "a copy from just before a record, put back while that's synced, is left wh
   })
 }
 
-test "a change to the entries alone is noticed by the end, and writing the same bytes is no change"
+test "a changed byte in a run's ledger is noticed by the end, and the same bytes are no change"
     with scenarios {
   (mask, exit_code, stderr) = each((u8(1), 5, lost_ledger), (u8(0), 1, ""))
   with_scenario("", () => {
@@ -134,7 +134,7 @@ test "there's no second try on a ledger that's lost after the disk has failed" w
   })
 }
 
-test "nor on one that was found lost, and is then put back" with scenarios {
+test "there's no second try on a ledger that was found lost, and is then put back" with scenarios {
   with_scenario("", () => {
     noticer = each("look b1 1000 pass", "publish bay 1000 fail")
     process = start_next("", "{three_scans(1)}publish ash 3000 ok\n{noticer}")
