@@ -5,23 +5,30 @@
 #     stet build && PROGRAM=$PWD/tmp/main slow/one_second.py
 import os
 import random
-import subprocess
+import sys
 import tempfile
 import time
 
+sys.path.insert(0, os.path.join(os.path.dirname(os.path.abspath(__file__)), "..", "test"))
+import harness
+from harness import LEDGER, finish, remove_ledger
+
 LIMIT = 300_000
 SILENT_OLD_LOOKS = [f"look old{number:029} 0 silence" for number in range(600_000)]
-COMMAND = [os.environ["PROGRAM"], "--tries", "1", "--deadline", "60000", "--ledger", "my.ledger", "s.txt"]
+
+# A ledger's header (src/ledger.stet) is this line, then where its entries end, then their checksum.
+MAGIC = b"intake ledger 1\n"
+END_FIELD_SIZE = 8
 
 
-def write_scenario(lines):
-    with open("s.txt", "w") as file:
-        file.write("\n".join(lines))
+def start(lines):
+    options = ["--tries", "1", "--deadline", "60000", "--ledger", LEDGER]
+    return harness.start(lines, options, stderr=None)
 
 
 def run(lines):
-    write_scenario(lines)
-    return subprocess.run(COMMAND, stdout=subprocess.PIPE, text=True).stdout.splitlines()[-1]
+    """Returns the report's last line, which counts the deliveries."""
+    return finish(start(lines)).report.splitlines()[-1]
 
 
 # The names are as long as they can be, and differ only near the end.
@@ -36,8 +43,7 @@ def batch(delay, age, places):
 
 def new_ledger(registers, pages, state="passed"):
     """Returns its places, whose scans are all missing, waiting or passed. No register is closed."""
-    if os.path.exists("my.ledger"):
-        os.remove("my.ledger")
+    remove_ledger()
     places = [(r, page) for r in range(registers) for page in range(1, pages + 1)]
     lines = [f"register {name(r)} {pages}" for r in range(registers)]
     if state != "missing":
@@ -50,11 +56,11 @@ def new_ledger(registers, pages, state="passed"):
 
 def expect_kept(title, places):
     # The new register's entry shows when the run has begun. The batch is the next thing recorded.
-    write_scenario(["register new 1", batch(500, "new", places), "batch 0 silence", *SILENT_OLD_LOOKS])
-    size = os.path.getsize("my.ledger")
-    process = subprocess.Popen(COMMAND)
+    size = os.path.getsize(LEDGER)
+    lines = ["register new 1", batch(500, "new", places), "batch 0 silence", *SILENT_OLD_LOOKS]
+    process = start(lines)
     try:
-        while process.poll() is None and os.path.getsize("my.ledger") == size:
+        while process.poll() is None and os.path.getsize(LEDGER) == size:
             time.sleep(0.001)
         arrival = time.monotonic() + 0.5
         while time.monotonic() < arrival + 1 and recorded_size() < size + LIMIT:
@@ -62,15 +68,17 @@ def expect_kept(title, places):
         print(f"{time.monotonic() - arrival:.2f} s: {title}", flush=True)
     finally:
         process.kill()
-        process.wait()
+        finish(process)
 
     counts = run([batch(0, "new", places), "batch 0 fail"])
     assert counts == f"deliveries: accepted 0, repeated {LIMIT}, refused 0", (title, counts)
 
 
 def recorded_size():
-    with open("my.ledger", "rb") as file:
-        return int.from_bytes(file.read(24)[16:], "big")
+    """The file grows before a record counts, so this goes by where its header says that it ends."""
+    with open(LEDGER, "rb") as file:
+        assert file.read(len(MAGIC)) == MAGIC
+        return int.from_bytes(file.read(END_FIELD_SIZE), "big")
 
 
 def test_shuffled_replacements():

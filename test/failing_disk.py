@@ -1,37 +1,34 @@
 #!/usr/bin/env python3
 # Runs the built program, $PROGRAM, while strace makes its system calls fail.
+#
+# It needs the optimized build that `stet test --thorough --scripts` makes. A development build
+# prints a line of its own when the helper file of a new ledger fails to close.
 import itertools
 import os
 import shutil
 import subprocess
-import sys
 import time
+
+import harness
+from harness import LEDGER, LOST, expect_ledger_failure, finish, remove_ledger
 
 
 def start(scenario, *faults, on_ledger_only=False):
-    with open("s.txt", "w") as file:
-        file.write(scenario)
-    command = [os.environ["PROGRAM"], "--tries", "1", "--ledger", "my.ledger", "s.txt"]
-    if faults:
-        options = [f"--inject={fault}" for fault in faults]
-        if on_ledger_only:
-            options += ["-P", "my.ledger", "-P", os.path.realpath("my.ledger")]
-        command = ["strace", "-f", "--quiet=all", "-o", "trace", *options, *command]
-    return subprocess.Popen(command, stdout=subprocess.PIPE, stderr=subprocess.PIPE, text=True)
+    strace = ["strace", "-f", "--quiet=all", "-o", "trace"]
+    strace += [f"--inject={fault}" for fault in faults]
+    if on_ledger_only:
+        strace += ["-P", LEDGER, "-P", os.path.realpath(LEDGER)]
+    options = ["--tries", "1", "--ledger", LEDGER]
+    return harness.start(scenario, options, wrapper=strace if faults else [])
 
 
-def finish(process):
-    report, error = process.communicate()
-    return process.returncode, report, error
-
-
-def run(scenario, *faults):
-    return finish(start(scenario, *faults))
+def run(scenario, *faults, on_ledger_only=False):
+    return finish(start(scenario, *faults, on_ledger_only=on_ledger_only))
 
 
 def test_failed_sync():
-    message = "ledger: my.ledger: the system reported an error\n"
-    assert run("register a 1")[0] == 1
+    message = f"ledger: {LEDGER}: the system reported an error\n"
+    assert run("register a 1").code == 1
     assert run("", "fsync:error=EIO") == (3, "", message)
     code, _, error = run("batch 0 ok a:1:a1", "fsync:error=EIO:when=3+")
     assert (code, error) == (5, message)
@@ -40,26 +37,17 @@ def test_failed_sync():
 def new_ledger():
     """Makes one in which a and b are open, and ready to publish."""
     remove_ledger()
-    assert run("register a 1\nregister b 1\nbatch 0 ok a:1:a1 b:1:b1\nbatch 0 fail")[0] == 1
-
-
-def remove_ledger():
-    if os.path.exists("my.ledger"):
-        os.remove("my.ledger")
+    assert run("register a 1\nregister b 1\nbatch 0 ok a:1:a1 b:1:b1\nbatch 0 fail").code == 1
 
 
 def damage_ledger():
     new_ledger()
-    os.truncate("my.ledger", 30)
+    os.truncate(LEDGER, 30)
 
 
 def trace():
     with open("trace") as file:
         return file.read()
-
-
-def expect_one_line(error):
-    assert error.startswith("ledger: my.ledger: ") and error.count("\n") == 1, error
 
 
 def test_each_call_fails():
@@ -69,26 +57,24 @@ def test_each_call_fails():
         (remove_ledger, "register a 1\nbatch 0 ok a:1:a1", (0, "")),
         (new_ledger, "publish a 0 fail\npublish b 0 fail", (1, "")),
         (new_ledger, "register a 2", (3, "conflict: a\n")),
-        (damage_ledger, "", (3, "ledger: my.ledger: damaged\n")),
+        (damage_ledger, "", (3, f"ledger: {LEDGER}: damaged\n")),
     ]:
         for call in calls:
             for turn in itertools.count(1):
                 prepare()
                 faults = [f"{call}:error=EIO:when={turn}+", "close:error=ENOSPC"]
-                code, report, error = finish(start(scenario, *faults, on_ledger_only=True))
-                if (code, error) != usual:
-                    expect_one_line(error)
-                    assert code == (5 if report else 3), (faults, code)
+                outcome = run(scenario, *faults, on_ledger_only=True)
+                is_usual = (outcome.code, outcome.error) == usual
+                if not is_usual:
+                    expect_ledger_failure(outcome, 5 if outcome.report else 3)
                 if "EIO" not in trace():
-                    assert (code, error) == usual
+                    assert is_usual, (faults, outcome)
                     break
 
     # A new ledger's first syncs are of a helper file and of the folder.
     for turn in range(1, 5):
         remove_ledger()
-        code, _, error = run("", f"fsync:error=EIO:when={turn}")
-        expect_one_line(error)
-        assert code == 3
+        expect_ledger_failure(run("", f"fsync:error=EIO:when={turn}"), 3)
 
 
 def test_removed_during_each_sync():
@@ -98,10 +84,10 @@ def test_removed_during_each_sync():
         process = start("publish a 300 ok", "fsync:delay_enter=300ms")
         while process.poll() is None and trace().count("fsync(") < turn:
             time.sleep(0.01)
-        os.remove("my.ledger")
+        os.remove(LEDGER)
         code, _, error = finish(process)
-        assert error == "ledger: my.ledger: moved, removed, replaced or written over during the run\n", error
-        assert code == 5 and not os.path.exists("my.ledger")
+        assert error == f"ledger: {LEDGER}: {LOST}\n", error
+        assert code == 5 and not os.path.exists(LEDGER)
 
 
 def test_one_passing_failure():
@@ -113,21 +99,18 @@ def test_one_passing_failure():
             new_ledger()
             fault = f"{call}:error=EIO:when={turn}"
             scenario = "publish a 50 ok\npublish b 50 fail"
-            code, report, error = finish(start(scenario, fault, on_ledger_only=True))
+            outcome = run(scenario, fault, on_ledger_only=True)
             if "EIO" not in trace():
                 assert turn > 4
                 break
 
-            assert code == 5
-            expect_one_line(error)
-            later = [it if it == "published" else "held feed-lost" for it in statuses(report)]
-            assert len(later) == 2 and statuses(run("batch 0 fail")[1]) == later, fault
+            expect_ledger_failure(outcome, 5)
+            later = [it if it == "published" else "held feed-lost" for it in statuses(outcome.report)]
+            assert len(later) == 2 and statuses(run("batch 0 fail").report) == later, fault
 
 
 if not shutil.which("strace") or subprocess.run(["strace", "-o", "trace", "true"]).returncode != 0:
-    with open(os.environ["SKIP_FILE"], "w") as skip:
-        skip.write("strace can't be used here")
-    sys.exit()
+    harness.skip("strace can't be used here")
 
 test_failed_sync()
 test_each_call_fails()

@@ -6,6 +6,9 @@ import shutil
 import subprocess
 import time
 
+import harness
+from harness import LOST, finish
+
 NAMES = [f"r{number:04}" for number in range(2000)]
 PAGES = 300
 NO_DELIVERIES = "deliveries: accepted 0, repeated 0, refused 0"
@@ -16,18 +19,14 @@ def start(ledger, lines, max_file_size=None):
         if max_file_size is not None:
             resource.setrlimit(resource.RLIMIT_FSIZE, (max_file_size, max_file_size))
 
-    with open("scenario", "w") as file:
-        file.write("\n".join(lines))
     options = ["--ledger", ledger, "--tries", "1", "--deadline", "60000"]
-    command = [os.environ["PROGRAM"], *options, "scenario"]
-    pipe = subprocess.PIPE
-    return subprocess.Popen(command, stdout=pipe, stderr=pipe, text=True, preexec_fn=limit)
+    return harness.start(lines, options, preexec_fn=limit)
 
 
 def run(ledger, lines, max_file_size=None):
-    process = start(ledger, lines, max_file_size)
-    report, error = process.communicate()
-    return process.returncode, report.splitlines(), error
+    """The outcome's report is a list of lines."""
+    outcome = finish(start(ledger, lines, max_file_size))
+    return outcome._replace(report=outcome.report.splitlines())
 
 
 def read(path):
@@ -49,11 +48,11 @@ def section(name, pages, status):
 def test_largest_ledger():
     lines = [line for name in NAMES for line in whole_register(name, PAGES)]
     lines += [f"publish {name} 0 fail" for name in NAMES]
-    assert run("large", lines)[0] == 1
+    assert run("large", lines).code == 1
 
     # Every delivery is repeated and every publish fails again, which changes nothing.
     before = read("large")
-    assert run("large", lines)[1][-1] == "deliveries: accepted 0, repeated 600000, refused 0"
+    assert run("large", lines).report[-1] == "deliveries: accepted 0, repeated 600000, refused 0"
     assert read("large") == before
 
     # Every register is raised, and then lowered again, but not past a scan.
@@ -64,7 +63,7 @@ def test_largest_ledger():
     too_low = [*recounts[:-1], f"recount {NAMES[-1]} {PAGES - 1}"]
     assert run("large", too_low) == (3, [], f"conflict: {NAMES[-1]}\n")
     assert read("large") == before
-    assert run("large", [*recounts, "batch 0 silence", "stop 0"])[0] == 4
+    assert run("large", [*recounts, "batch 0 silence", "stop 0"]).code == 4
 
     # A copy is a whole ledger, and no check is called again.
     os.mkdir("elsewhere")
@@ -88,7 +87,7 @@ def test_kill():
             assert run(path, []) == (3, [], f"ledger: {path}: in use by another run\n")
     finally:
         process.kill()
-        process.communicate()
+        finish(process)
 
     report = []
     for number, name in enumerate(names):
@@ -101,7 +100,7 @@ def test_no_room():
     message = "ledger: small: it's too large\n"
     assert run("small", ash, max_file_size=0) == (3, [], message)
     assert not os.path.exists("small")
-    assert run("small", ash)[0] == 0
+    assert run("small", ash).code == 0
     before = read("small")
     assert run("small", ash, max_file_size=0) == (3, [], message)
     assert read("small") == before
@@ -119,20 +118,21 @@ def test_recount_with_no_ledger():
     os.mkdir("empty")
     assert run("empty/my.ledger", ["recount ash 1"]) == (3, [], "conflict: ash\n")
     assert os.listdir("empty") == []
-    assert run("no/my.ledger", ["recount ash 1"]) == (3, [], "ledger: no/my.ledger: no such file or folder\n")
+    message = "ledger: no/my.ledger: no such file or folder\n"
+    assert run("no/my.ledger", ["recount ash 1"]) == (3, [], message)
 
 
 def test_lost_ledger():
-    message = "ledger: lost: moved, removed, replaced or written over during the run\n"
-    assert run("backup", [])[0] == 0
+    message = f"ledger: lost: {LOST}\n"
+    assert run("backup", []).code == 0
     for command in ["rm lost", "cp backup new; mv new lost", "mv lost away", "cp backup lost"]:
         shutil.copy("backup", "lost")
         process = start("lost", ["register a 1", "batch 2000 ok a:1:a1"])
         while process.poll() is None and read("lost").startswith(read("backup")):
             time.sleep(0.01)
         subprocess.run(command, shell=True, check=True)
-        report, error = process.communicate()
-        assert (process.returncode, report.splitlines()[0], error) == (5, "a: held stopped", message)
+        code, report, error = finish(process)
+        assert (code, report.splitlines()[0], error) == (5, "a: held stopped", message)
         assert read("lost") == read("backup") if "cp" in command else not os.path.exists("lost")
 
 

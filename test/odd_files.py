@@ -5,24 +5,17 @@ import select
 import socket
 import subprocess
 
+import harness
+from harness import LEDGER, expect_ledger_failure, finish
+
 
 def run(ledger, scenario):
-    with open("s.txt", "w") as file:
-        file.write(scenario)
-    command = [os.environ["PROGRAM"], "--ledger", ledger, "s.txt"]
-    done = subprocess.run(command, input="", capture_output=True, text=True, timeout=20)
-    return done.returncode, done.stdout, done.stderr
-
-
-def expect_refused(ledger, outcome):
-    code, report, error = outcome
-    assert (code, report) == (3, ""), (ledger, outcome)
-    assert error.startswith(f"ledger: {ledger}: ") and error.count("\n") == 1, (ledger, outcome)
+    return finish(harness.start(scenario, ["--ledger", ledger], stdin=subprocess.PIPE), timeout=20)
 
 
 def test_own_pipes():
-    expect_refused("/dev/stdout", run("/dev/stdout", "register a 1\nbatch 0 ok a:1:a1\n"))
-    expect_refused("/dev/stderr", run("/dev/stderr", "recount a 2\n"))
+    expect_ledger_failure(run("/dev/stdout", "register a 1\nbatch 0 ok a:1:a1\n"), 3, "/dev/stdout")
+    expect_ledger_failure(run("/dev/stderr", "recount a 2\n"), 3, "/dev/stderr")
     assert run("/dev/stdout", "register a 1\nregister b 0\n") == (3, "", "malformed: line 2\n")
 
 
@@ -43,14 +36,13 @@ def test_every_kind_of_stream():
         for make in [terminal, pipe, connection]:
             for ledger in [f"/dev/{name}", name]:
                 ours, theirs = make(name)
-                streams = {"stdout": subprocess.PIPE, "stderr": subprocess.PIPE, name: theirs}
-                command = [os.environ["PROGRAM"], "--ledger", ledger, "/dev/null"]
-                done = subprocess.run(command, text=True, timeout=20, **streams)
-                error = done.stderr or ""
+                process = harness.launch(["--ledger", ledger, "/dev/null"], **{name: theirs})
+                outcome = finish(process, timeout=20)
+                error = outcome.error
                 while name == "stderr" and not error.endswith("\n"):
                     assert select.select([ours], [], [], 20)[0], (ledger, error)
                     error += os.read(ours, 4096).decode()
-                expect_refused(ledger, (done.returncode, done.stdout or "", error))
+                expect_ledger_failure(outcome._replace(error=error), 3, ledger)
                 os.close(ours)
                 os.close(theirs)
 
@@ -64,12 +56,12 @@ def test_every_kind_of_name():
         os.symlink(path, f"link{number}")
         for ledger in [path, f"link{number}"]:
             for scenario in ["register a 1\n", "recount a 1\n"]:
-                expect_refused(ledger, run(ledger, scenario))
+                expect_ledger_failure(run(ledger, scenario), 3, ledger)
 
     # An absent file is created, and a link to an ordinary one is followed.
-    os.symlink("my.ledger", "link")
-    assert run("my.ledger", "register a 1\n")[0] == 1
-    assert run("link", "batch 0 ok a:1:a1\n")[0] == 0
+    os.symlink(LEDGER, "link")
+    assert run(LEDGER, "register a 1\n").code == 1
+    assert run("link", "batch 0 ok a:1:a1\n").code == 0
 
 
 test_own_pipes()

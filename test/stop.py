@@ -3,19 +3,18 @@
 # compared too.
 import os
 import signal
-import subprocess
 import sys
 import time
+
+import harness
 
 GRACE_MS = 200
 HOUR_MS = 3_600_000
 
 
 def start(lines, deadline_ms):
-    with open("scenario", "w") as file:
-        file.write("\n".join(lines))
-    command = [os.environ["PROGRAM"], "--deadline", str(deadline_ms), "scenario"]
-    return subprocess.Popen(command, stdout=subprocess.PIPE)
+    """The report is read as bytes, so that decoding it isn't timed."""
+    return harness.start(lines, ["--deadline", str(deadline_ms)], text=False, stderr=None)
 
 
 def wait_until_idle(process):
@@ -31,7 +30,7 @@ def wait_until_idle(process):
         earlier = used
 
 
-def finish(process, since, report):
+def expect_stopped(process, since, report):
     """Checks how the run ends. Returns the ms until its report began, and until it ended."""
     signal.signal(signal.SIGALRM, lambda *_: process.kill())
     signal.alarm(30)
@@ -55,13 +54,13 @@ def stop_by_signal(number, lines, report):
     wait_until_idle(process)
     since = time.monotonic()
     process.send_signal(number)
-    return finish(process, since, report)
+    return expect_stopped(process, since, report)
 
 
 def stop_by_operator(stop_ms, lines, report, deadline_ms=HOUR_MS):
     """The times count from the stop, but include the program's start and its parsing."""
     process = start([*lines, f"stop {stop_ms}"], deadline_ms)
-    return finish(process, time.monotonic() + stop_ms / 1000, report)
+    return expect_stopped(process, time.monotonic() + stop_ms / 1000, report)
 
 
 def stop_while_suspended(number, lines, report):
@@ -75,7 +74,7 @@ def stop_while_suspended(number, lines, report):
         process.send_signal(number)
     time.sleep(2.2)
     process.send_signal(signal.SIGCONT)
-    finish(process, time.monotonic(), report)
+    expect_stopped(process, time.monotonic(), report)
 
 
 def expect_within(limit_ms, title, measure):
@@ -190,9 +189,7 @@ def test_stop_while_suspended():
 
 
 if not os.path.exists("/proc/self/stat"):
-    with open(os.environ["SKIP_FILE"], "w") as file:
-        file.write("it needs /proc to tell when the program is idle")
-    sys.exit()
+    harness.skip("it needs /proc to tell when the program is idle")
 
 test_no_publish_under_way()
 test_silent_publish()
