@@ -3,6 +3,7 @@ import ./history { Entry }
 
 pub data Backlog { has_ledger: Bool = false, entries: List<Entry> = [] }
 
-pub fn Backlog.add(edit self, take entry: Entry) {
-  if @has_ledger { @entries.push(entry) }
+// The entry is only made if it will be kept, since making one copies its names.
+pub fn Backlog.add(edit self, make_entry: fn() -> Entry) {
+  if @has_ledger { @entries.push(make_entry()) }
 }

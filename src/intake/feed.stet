@@ -103,7 +103,7 @@ fn Intake.deliver(edit self, delivery: Delivery) {
   @counts.accepted += 1
   @places[delivery.scan] = place
   @put_scan(place.name, place.page, delivery.scan)
-  @backlog.add(:accepted(place.name, place.page, delivery.scan))
+  @backlog.add(() => :accepted(place.name, place.page, delivery.scan))
 }
 
 // Returns none if there's no such register or page.

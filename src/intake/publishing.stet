@@ -24,7 +24,7 @@ pub fn Intake.begin_publish(edit self, slot: Int) -> Clearance {
     _ = @publish_calls.swap_remove(name)
     @slots[slot] = :free
     @statuses[name] = :held(:stopped)
-    @backlog.add(:unpublished(name))
+    @backlog.add(() => :unpublished(name))
     return :withdrawn
   }
 
@@ -69,8 +69,8 @@ pub fn Intake.finish_publish(edit self, slot: Int, answer: PublishAnswer?) -> Af
   @statuses[name] = status
 
   // Without one of these, the ledger has it as `unknown`.
-  if status is :published { @backlog.add(:published(name)) }
-  if status is :failed { @backlog.add(:unpublished(name)) }
+  if status is :published { @backlog.add(() => :published(name)) }
+  if status is :failed { @backlog.add(() => :unpublished(name)) }
   :done
 }
 

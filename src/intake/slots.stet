@@ -63,7 +63,7 @@ pub fn Intake.start_call(edit self, slot: Int) -> Call? {
     :publish(name) => {
       @slots[slot] = :publishing(name)
       @publish_calls[name] = 0
-      @backlog.add(:publishing(name))
+      @backlog.add(() => :publishing(name))
       :publish(name)
     }
   }
@@ -133,7 +133,7 @@ pub fn Intake.finish_check(edit self, slot: Int, answer: CheckAnswer) -> AfterCa
   @slots[slot] = :free
   register.settle(id, final_state(answer))
   if answer is not :failed {
-    @backlog.add(:checked(name, id, answer is :pass, register.check(id).calls))
+    @backlog.add(() => :checked(name, id, answer is :pass, register.check(id).calls))
   }
 
   ready_checks.queue_for_page(edit @ready, name, register, id.page)
