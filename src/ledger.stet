@@ -16,8 +16,8 @@ import ./history { Entry, History }
 const magic: [u8] = "intake ledger 1\n"
 const header_size = magic.size + 8 + 4
 
-// `path` is FILE as the command line gave it.
-pub data Problem { path: Text, reason: Reason }
+// `name` is FILE as the command line gave it.
+pub data Problem { name: Text, reason: Reason }
 
 pub type Reason = disk(io.Error) | in_use | not_a_ledger | damaged | lost
 
@@ -56,11 +56,9 @@ fn PossibleHeaders.note_sync(edit self, header: Header) {
 }
 
 // Where a run opened its ledger, and which file was there. It never changes.
-pub type Location { path: Setting, identity: io.Stat }
+pub type Location { name: Text, path: Path, identity: io.Stat }
 
-fn Location.problem(self, take reason: Reason) -> Problem {
-  Problem { path: copy Str(@path), reason }
-}
+fn Location.problem(self, take reason: Reason) -> Problem { Problem { name: @name, reason } }
 
 // No other run can open the file until this is closed.
 pub unique type Ledger {
@@ -87,10 +85,11 @@ fn close_quietly(take file: io.File) {
 // Opening
 
 // Creates the ledger if it's absent, and otherwise changes none of its bytes.
-pub fn open(path: Setting) -> (Ledger, History) fails Problem {
-  while_opening(path, () => {
+pub fn open(name: Setting) -> (Ledger, History) fails Problem {
+  path: Path = "{name}"
+  while_opening(name, () => {
     create_if_absent(path)
-    var (ledger, history) = load(path)
+    var (ledger, history) = load(name, path)
     ledger.make_durable() catch e {
       ledger.close()
       fail e
@@ -103,25 +102,26 @@ pub fn open(path: Setting) -> (Ledger, History) fails Problem {
 type Abandoned {}
 
 // Whether `open` would create the ledger. It creates none itself, but fails if none could be.
-pub fn would_create(path: Setting) -> Bool fails Problem {
-  while_opening(path, () => {
-    if io.exists("{path}") { return false }
+pub fn would_create(name: Setting) -> Bool fails Problem {
+  path: Path = "{name}"
+  while_opening(name, () => {
+    if io.exists(path) { return false }
 
     // An abandoned save makes a helper file beside the path, and removes it again.
-    io.save_with("{path}", _ => fail Abandoned {}) catch Abandoned(_) {}
+    io.save_with(path, _ => fail Abandoned {}) catch Abandoned(_) {}
     true
   })
 }
 
 // Turns any failure of the work into a problem. A file that's busy is in use by another run.
-fn while_opening<T: Any>(path: Str, work: fn() -> T fails Problem | Reason | io.Error) -> T
+fn while_opening<T: Any>(name: Str, work: fn() -> T fails Problem | Reason | io.Error) -> T
     fails Problem {
   work() catch e {
     match e {
       Problem(problem) => fail problem
-      Reason(reason) => fail Problem { path, reason }
+      Reason(reason) => fail Problem { name, reason }
       io.Error(error) => fail Problem {
-        path,
+        name,
         reason: if error.reason is :busy { :in_use } else { :disk(error) },
       }
     }
@@ -129,20 +129,20 @@ fn while_opening<T: Any>(path: Str, work: fn() -> T fails Problem | Reason | io.
 }
 
 // A new file appears whole, and none is ever replaced, so all runs lock the same one.
-fn create_if_absent(path: Setting) {
-  if io.exists("{path}") { return }
-  io.save_new("{path}", Header {}.encode(), wait: 0s) catch io.Error { reason: :exists, .. } {}
+fn create_if_absent(path: Path) {
+  if io.exists(path) { return }
+  io.save_new(path, Header {}.encode(), wait: 0s) catch io.Error { reason: :exists, .. } {}
 }
 
 // Takes the file for this run and reads it, without writing to it.
-fn load(path: Setting) -> (Ledger, History) {
-  file = io.open_to_write("{path}", create: false)
+fn load(name: Str, path: Path) -> (Ledger, History) {
+  file = io.open_to_write(path, create: false)
   {
-    location = Location { path, identity: identify(file) }
+    location = Location { name, path, identity: identify(file) }
     file.lock(wait: 0s)
     original = read_header(file)
     history = read_history(file, original)
-    syncer = io.open("{path}")
+    syncer = io.open(path)
     Headers.note_sync(original)
     (Ledger { file, syncer, location, original }, history)
   } catch e {
@@ -155,7 +155,7 @@ fn load(path: Setting) -> (Ledger, History) {
 // shows that the file can be written, and that the path still led to it for the syncer.
 fn Ledger.make_durable(edit self) {
   @write_header(@original)
-  io.sync_parent("{@location.path}")
+  io.sync_parent(@location.path)
 }
 
 // Refuses all but an ordinary file, since reading a pipe or a terminal could wait forever.
@@ -230,7 +230,7 @@ pub fn Ledger.recover(edit self) fails Problem {
   {
     // Once a sync has failed, so does every other through that handle.
     @location.confirm()
-    close_quietly(replace(edit @syncer, io.open("{@location.path}")))
+    close_quietly(replace(edit @syncer, io.open(@location.path)))
     @write_header(Headers.synced())
   } catch io.Error(error) {
     fail @location.problem(:disk(error))
@@ -263,11 +263,11 @@ pub fn Location.confirm(self) fails Problem {
 }
 
 fn Location.is_there(self) -> Bool {
-  found = io.stat("{@path}") else return false
+  found = io.stat(@path) else return false
   headers = Headers.all()
   if not found.is_same_file(@identity) or headers.any(it => it.end > found.size) { return false }
 
-  file = io.open("{@path}")
+  file = io.open(@path)
   start = file.read_exact(0, header_size) catch error {
     close_quietly(file)
     fail error

@@ -3,7 +3,7 @@
 // Takes in scans of burial registers, checks them, and publishes the registers that pass.
 import io
 import sockets { SignalQueue }
-import system { Setting, unquoted_line }
+import system { unquoted_line }
 import ./exit_codes
 import ./history { Conflict }
 import ./ledger { Problem }
@@ -59,6 +59,6 @@ fn play(file: [u8], options: Options, signals: SignalQueue) -> u8 {
 }
 
 fn report_ledger(code: u8, problem: Problem) -> u8 {
-  Problem { path, reason } = problem
-  io.report(code, "ledger: {unquoted_line(path)}: {unquoted_line(reason.message())}")
+  Problem { name, reason } = problem
+  io.report(code, "ledger: {unquoted_line(name)}: {unquoted_line(reason.message())}")
 }
