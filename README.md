@@ -1,102 +1,161 @@
 # Register scan intake
 
-`intake` takes in scans of burial registers in batches, checks their pages concurrently, redoes only the checks that a replacement scan invalidates, and publishes the registers that are complete and pass. A scenario file plays the scan feed, the checkers, the publisher and the operator. SPEC.md has the format and the rules, and NOTES.md what we decided where it's silent.
+Archive staff receive scans of burial registers in batches. Some pages are missing, and others are scanned again later. `intake` takes in those batches, checks several pages at a time, and publishes each register that is complete and has passed its checks. When a page gets a new scan, only the checks of that page are done again.
+
+The program isn't connected to real devices. A text file, the **scenario**, plays their part. It says which batches the scan feed delivers, what the checkers and the publisher answer, how long they take, and whether the operator stops the run.
+
+There are two kinds of check. A **look** checks the scan of one page. A **join** checks that one page continues the page before it, and it begins once both of their looks have passed.
 
 ## Running it
-    intake [--workers W] [--deadline MS] [--tries T] [--ledger FILE] SCENARIO
+`stet build` builds the program as tmp/main. In this scenario, the register oak has two pages, which arrive as the scans a and b. The look at b rejects it, and the next batch replaces it with c.
 
-`stet build` builds it as tmp/main. Here page 2 is rejected, and its replacement passes:
-
-    $ cat > oak.txt <<END
+    $ stet build
+    $ cat > tmp/oak.txt <<END
     register oak 2
     batch 0 ok oak:1:a oak:2:b
     look b 50 reject
     batch 400 ok oak:2:c
     END
-    $ tmp/main --workers 2 oak.txt
+    $ tmp/main tmp/oak.txt
     oak: published
       page 1 a pass 1
       page 2 c pass 1
       join 1-2 pass 1
     deliveries: accepted 3, repeated 0, refused 0
 
-It exits with 0 if every register was published, 1 if any wasn't, 2 for a bad command line, 3 for a missing or malformed scenario, an unusable ledger or a conflict, 4 if it was stopped by the operator, SIGINT or SIGTERM, and 5 if recording in the ledger failed.
+Any options come before the scenario's path.
+
+| Option | What it does |
+|-|-|
+| `--workers W` | Up to W checks and publishes run at once. The default is 4. |
+| `--deadline MS` | The program gives up on a call after MS milliseconds. The default is 5000. |
+| `--tries T` | A call that fails is made up to T times. The default is 3. |
+| `--ledger FILE` | The run goes on from the work that's recorded in FILE, and adds its own. |
+
+### Writing a scenario
+MS is a time in milliseconds. A call that ends in `silence` never answers.
+
+| Line | What it says |
+|-|-|
+| `register NAME PAGES` | This register has that many pages. |
+| `recount NAME PAGES` | The ledger has the wrong number of pages for this register, and this is the right one. |
+| `batch MS ok NAME:PAGE:SCAN ...` | The feed delivers these scans. It can also end in `fail` or `silence`, with no scans. |
+| `look SCAN MS END` | One look at this scan ends in `pass`, `reject`, `fail` or `silence`. |
+| `join SCAN SCAN MS END` | One join of these two scans ends in one of the same four ways. |
+| `publish NAME MS END` | One call to publish this register ends in `ok`, `fail` or `silence`. |
+| `stop MS` | The operator stops the run this long after it starts. |
+
+Each call uses up the next line that's written for it. With no line left, the feed ends, a check passes and a publish succeeds. SPEC.md has the exact format and rules, and NOTES.md has what we decided where it's silent.
+
+### Reading the report
+Each register gets one status.
+
+| Status | What it means |
+|-|-|
+| `published` | The publisher accepted it. |
+| `failed` | It was fit to publish, but each call to the publisher failed. |
+| `unknown` | It may have been published. The publisher didn't answer in time, or an earlier run ended without recording the answer. |
+| `held stopped` | The run was stopped before its publishing began. |
+| `held feed-lost` | The feed failed T times in a row, so there may be scans that never came. |
+| `held missing 2,5` | Those pages have no scan. |
+| `held rejected` | A look or a join rejected its scans. |
+| `held error` | A check gave neither a pass nor a reject in T calls. |
+
+Below the status, each page shows its scan, the state of its look and the number of calls that the look took. Each join shows its state and calls too. A state is `pass`, `reject`, `error`, `waiting` if the check never began, or `cancelled` if a stop cut it short.
+
+The last line counts the scans that were delivered. One is repeated if it was accepted for the same page before. Otherwise it's refused if there's no such page, if it belongs to another page, or if an earlier run left its register `published` or `unknown`.
+
+| Exit code | When it's given |
+|-|-|
+| 0 | Every register is published. |
+| 1 | At least one register isn't published. |
+| 2 | The command line is wrong. |
+| 3 | The scenario is missing or malformed, the ledger can't be used, or a number of pages is in conflict. |
+| 4 | The operator, SIGINT or SIGTERM stopped the run. |
+| 5 | Recording in the ledger failed. |
 
 ## Going on from an earlier run
-With `--ledger FILE`, a run starts from the registers, scans, passes and rejects of the earlier runs on FILE, and leaves alone what they published or may have (R13 to R17). So a rescan needs only its own line:
+A **ledger** is a file that keeps the work from one run to the next. A run on it starts with the earlier registers, scans, passes and rejects. A register that was left `published` or `unknown` is **closed**, and never changes again. So a rescan needs only its own line:
 
-    $ printf 'register elm 1\nbatch 0 ok elm:1:a\nlook a 0 reject\n' > monday.txt
-    $ tmp/main --ledger book monday.txt | head -1
+    $ rm -f tmp/my.ledger
+    $ printf 'register elm 1\nbatch 0 ok elm:1:a\nlook a 0 reject\n' > tmp/monday.txt
+    $ tmp/main --ledger tmp/my.ledger tmp/monday.txt | grep elm:
     elm: held rejected
-    $ echo 'batch 0 ok elm:1:b' > friday.txt
-    $ tmp/main --ledger book friday.txt | head -1
+    $ echo 'batch 0 ok elm:1:b' > tmp/friday.txt
+    $ tmp/main --ledger tmp/my.ledger tmp/friday.txt | grep elm:
     elm: published
 
-The ledger is one binary file, which a run locks and adds to. FILE has to be an ordinary file or a link to one. One of 2,000 registers of 300 pages takes 40 to 100 MB, by the length of its names, and about half a second to open. A run that changes nothing leaves it the same size, even if it tries a `failed` register again.
+If the ledger has the wrong number of pages for a register, write a `recount` line in place of its `register` line:
 
-**What a kill or a loss of power costs.** Work is recorded as it happens, usually within milliseconds. R16's one second holds up to about 300,000 deliveries arriving at once, in one batch or several, in any order, and as first scans or replacements, on a disk that syncs in under 100 ms. On one machine, with 2,000 registers of 300 pages, a batch of 300,000 was safe after 0.2 to 0.5 s if sorted, and 0.4 to 0.8 s in the worst order tried. That includes its two syncs, of about 15 ms in all. A larger batch takes longer, but is still kept whole or not at all. No publish call begins until the ledger shows that it may have. All of this needs a disk that keeps what it has synced, writes a sector whole or not at all, and has file locks that every run can see.
-
-**If the disk fails during a run,** the run stops, hears out its publishes, and tries once more to record how they ended (R21). If that works, later runs agree with its report. If it doesn't, they may call a register `unknown` that was `published`, `failed` or `held stopped`. The exit code is 5 either way, so **keep the report of any run that exits with 5**: it may be the only record of what was published.
-
-**If FILE is moved, removed, replaced or written over during a run,** the run stops with exit 5, and writes no more to either file (R20). So keep that report too. A run looks before each write and each publish call, and before its report, which has these limits:
-- A run that's only waiting doesn't notice until one of those comes.
-- A change in the instant after a look is missed until the next. A publish call can then still begin, or one write can land in a ledger that's being copied over FILE, and damage it. Nothing notices a change after the last look.
-- Only the last look reads all of FILE. The others go by which file it is, its size and its header.
-- A change that's undone between two looks isn't noticed.
-
-**What damage can't be noticed.** A ledger is refused if it's been cut short anywhere, or if any one of its bytes has changed. These aren't noticed:
-- FILE, or just its 28-byte header, put back to an older copy, or FILE swapped for another ledger, between runs. What was published since can then be published again, as it can if runs go on from two copies.
-- Bytes added at the end. They look like a write that a crash interrupted, and are ignored.
-- Wider damage that happens to keep the 32-bit checksum, about one time in four billion, or an edit that's made to keep it.
-
-## Correcting a register's number of pages
-If the ledger has the wrong PAGES for a register, write a `recount` line in place of its `register` line (R18, R19):
-
-    $ printf 'register fir 3\nbatch 0 ok fir:1:f1 fir:2:f2\n' > typo.txt
-    $ tmp/main --ledger book typo.txt | grep fir:
+    $ printf 'register fir 3\nbatch 0 ok fir:1:f1 fir:2:f2\n' > tmp/typo.txt
+    $ tmp/main --ledger tmp/my.ledger tmp/typo.txt | grep fir:
     fir: held missing 3
-    $ echo 'recount fir 2' > mend.txt
-    $ tmp/main --ledger book mend.txt | grep fir:
+    $ echo 'recount fir 2' > tmp/mend.txt
+    $ tmp/main --ledger tmp/my.ledger tmp/mend.txt | grep fir:
     fir: published
 
-It's a conflict if it would remove a page that has a scan, if the ledger lacks the register, or if there's no ledger. So is changing the number of a register that's `published` or `unknown`, so one that was published short stays as it is. Older ledgers open as they are, but a program from before `recount` calls a ledger damaged once a number in it has been corrected.
+A recount is refused as a conflict if it would remove a page that has a scan, if it would change a closed register, or if there's no ledger with that register in it.
+
+## Warnings for staff
+- **Too low a number of pages can publish a register short, with exit 0.** If a register is declared with 2 pages and 3 arrive, two are published, and the only sign is `refused 1`. A recount that's too low can do the same with no sign at all. The register is then closed, so the number can't be corrected.
+- **A stray scan past the true end blocks a recount.** If a register of 2 pages was declared with 5, and a scan is delivered for page 5 by mistake, a recount to 2 is a conflict. Nothing removes a scan, so the register stays held.
+- **Nothing settles an `unknown` register.** The program never calls the publisher for it again, since that might publish it twice, and no line or option changes its status. You have to ask the publisher what happened.
+- **Keep the report of any run that exits with 5.** It may be the only record of what was published.
+- **An older copy of a ledger can publish a register again.** The program can't tell that a backup was put back between runs, or that runs are going on from two copies.
 
 ## What's proved
-These rules hold within one run, whatever order things happen in. They're about what the program decides. Reading the scenario, getting work into the ledger and back out, timing, and printing the report are only tested (see the next section).
+The proofs cover what the program decides within one run, whatever order things happen in.
 
-- **Deliveries (R2, R3, R15).** Each delivery is accepted, repeated or refused as the rules say, and a batch adds exactly its size to those counts. A repeated or refused one changes only its count. No scan is ever on two pages. The feed is lost exactly at T failures in a row.
-- **Replacements (P1, R5).** A new scan resets its page's look and joins to `waiting 0`, and leaves every other check alone. An answer about the old scan never counts for the new one.
-- **Checks (R4, R7).** A look begins only when its page is there, and a join only when both looks have passed. A check is retried exactly when it failed and has had fewer than T calls. It's `pass` or `reject` only if a call gave that answer or the ledger has it.
-- **Workers (P3, R6).** At most W checks and publishes are under way. A free worker that asks for work gets the first that's ready in R6's order, and goes without only if there's none. It makes just that call and its retries, and passes on the answers that came.
-- **Judging (P2, R9).** A register that isn't closed becomes ready to publish exactly when the feed has ended normally, there's been no stop, every page is there, and every look and join has passed. Otherwise it's held, for the first of R9's reasons that fits, once the feed is over and its checks have settled.
-- **Publishing (R10).** Only a register that's ready is published, and it stays complete and passing from then on. The call is repeated exactly after a `fail` with tries left and no stop, so never after an `ok` or a missed deadline. The status that it ends with never changes.
-- **Stopping (R11).** Once the program has noticed a stop, no check or publish begins. Checks under way become `cancelled`, and the others keep their state. Every register ends as `held stopped`, unless its publishing had begun or an earlier run closed it.
-- **Finishing (R12).** The run is done exactly when the feed is over and every register has its status, so never while a publish is under way. Until then it always has something to do or a call to wait for.
-- **Closed registers (R15, P7).** A register that the run starts with as `published` or `unknown` keeps its status, scans and checks, and gets no calls.
-- **Recording (R13, R16).** With a ledger, each accepted delivery, each `pass` or `reject`, and each publish that's about to begin is queued for recording, and stays queued until the ledger reports it as written. A publish isn't called until its record is written. That record closes the register, and a run reopens it only if its last try answered `fail`, or if it made no call.
-- **Earlier results (R14, P9).** A `pass` or `reject` that's restored from the ledger keeps its state and CALLS, and isn't called for again, until one of its pages gets a new scan. Every other check starts as `waiting 0`.
-- **Recounts (R18, R19, P10, P11).** Once the ledger has been read, a `register` or `recount` line is a conflict exactly when the rules say so. The least such name is given, and then no recount is made. Otherwise each recounted register gets its new number, with a record for the ledger exactly if that's a change. A recount keeps every scan, and every check's state and CALLS. It changes no other register, and no closed one.
+**Only complete, passing registers are published.** A register that isn't closed becomes ready to publish exactly when the feed has ended normally, there's been no stop, every page is there, and every look and join has passed. Otherwise, once the feed is over and its checks have settled, it's held for the first reason that fits, in the order of the table of statuses.
+
+**A run publishes no register twice.** It calls the publisher again only after a `fail`, and it leaves closed registers alone. With a ledger, the call waits until the ledger has reported that it shows the publish.
+
+**A new scan redoes just its own checks.** Each delivery is accepted, repeated or refused as described above, and no scan is ever on two pages. An accepted scan resets its page's look and joins, and an answer about the old scan never counts for the new one. Every other pass and reject stands, including those that were read from the ledger.
+
+**Work is done in order and within its limits.** At most W checks and publishes are under way, and a free worker that asks for work gets the first that's ready. A check begins only when it has what it needs. A failing check gets T calls, and the feed is lost at exactly T failures in a row.
+
+**A run ends cleanly.** Once it has noticed a stop, it begins nothing, cancels its checks, and holds each open register whose publishing hasn't begun. It's done exactly when the feed is over and every register has its status, so never while a publish is under way. Until then it always has something to do or to wait for.
+
+**A run's work is handed to its ledger.** Each accepted scan, pass, reject and publish stays queued until the ledger reports it as written.
+
+**A recount loses nothing.** Once the ledger has been read, a scenario is refused exactly if it has a conflict, and then none of its recounts is made. Otherwise they all are, and they keep every scan and result and change no other register.
+
+It isn't proved that the program never panics. That each answer belongs to a call that's under way is checked at run time.
 
 ## What's only tested
-- That a run starts where the last one left off: that the ledger is accepted, and gives back the same registers, numbers of pages, scans (replaced ones too), results and statuses. The same goes for adding a scenario's new registers to it.
-- That a recount is a conflict without `--ledger` or on an absent FILE, which isn't created, and that a scenario's recounts reach the file all together or not at all, even in a stopped run.
-- The ledger's file: its locking, its syncing, noticing damage, keeping a batch whole, and not growing. So P7 to P9 are proved within a run, and only tested from one run to the next: on random series of runs with failing disks and power cuts, and through main with kills and overlapping runs. The same goes for the limit of W `unknown` registers, and the exit codes 3 and 5.
-- Noticing a lost ledger (R20, P12): simulated runs lose theirs in each way, every 100 ms.
-- What the second try records (R21, P13): random runs have each call to the disk fail in turn, and the ledger is compared with the report. Others fail again, or lose power, soon after.
-- test/ledger.py runs the built program on a ledger of 2,000 registers of 300 pages, recounts them all, kills it, denies it room, and takes its ledger away.
-- test/failing_disk.py fails its system calls, and expects a single `ledger: ` line. It's skipped without strace. test/odd_files.py gives it terminals, pipes, sockets and devices as FILE.
-- slow/one_second.py times R16's second on 300,000 deliveries in several orders. It needs an idle machine, so it's run by hand.
-- Everything about time: deadlines, cancelling calls, hearing a stop before any more calls begin, and waking a free worker when there's work. So are the calls to the feed and the operator, and that each worker makes one call at a time. P4, P5 and P6 are tested on random scenarios in simulated time, as is that no call begins after a stop that comes while the program is stalled.
-- Whole runs, with their reports and exit codes, are compared with a plain model (src/model.tests) on events in random orders. So are series of runs that go on from each other, with and without recounts.
-- That each of a batch's deliveries is applied once, left to right, and that a failed or ended feed leaves the counts alone.
-- The command line, the scenario's format, the report with its list of missing pages, and the specification's examples have tests of their own.
-- test/large.sh runs the built program on 200,000 registers, and on registers of 9999 pages.
-- test/stop.py times P6 on the real clock, with real signals, in runs of up to 100,000 pages and 20,000 registers. It also stops runs in the middle of a large batch, of judging, and of calls that answer at once, and while they're suspended.
+**The ledger's file is only tested.** That includes locking and syncing it, reading the same work back, adding new registers, keeping a batch or a scenario's recounts whole, and noticing that it's damaged or lost. So the rules above are only tested from one run to the next. Simulated runs meet failing disks, power cuts, kills and each other, and scripts try the built program on real files.
 
-It isn't proved that the program never panics. That each answer belongs to a call that its worker has under way is checked at run time.
+**Everything about time is only tested.** That includes deadlines, cancelling calls, noticing a stop promptly, waking a free worker, and that delays don't change the report. So are the calls to the feed and the operator, and that each worker makes one call at a time. Random scenarios test these in simulated time, and a script tests stops with real signals.
 
-## The time that P6 leaves out
-After a stop, the program still has to finish parsing the scenario and the ledger, applying a batch or judging the registers, if it has begun to, and then to record its work and print the whole report. These take time in proportion to their size. Here are the times from a stop to the end, with no ledger and into a pipe on one machine. Another took 200 ms over the second row.
+**The input and output are only tested.** That includes the command line, the scenario's format, applying a batch from left to right, refusing a recount when there's no ledger, the report and the exit codes. Whole runs, and series of them, are also compared with a plain model of the rules.
+
+## Limits
+### The ledger's size
+The ledger is one binary file, which has to be an ordinary file or a link to one. With 2,000 registers of 300 pages, it takes 40 to 100 MB, by the length of its names, and about half a second to open. A run that changes nothing leaves it the same size, even if it tries a `failed` register again. Older ledgers open as they are, but a program from before `recount` calls a ledger damaged once a number in it has been corrected.
+
+### A kill or a loss of power
+Work is recorded as it happens, usually within milliseconds, and at most the last second of it is lost. That second holds up to about 300,000 deliveries arriving at once, in one batch or several, in any order, and as first scans or replacements, on a disk that syncs in under 100 ms. A larger batch takes longer, but is still kept whole or not at all. All of this needs a disk that keeps what it has synced, writes a sector whole or not at all, and has file locks that every run can see.
+
+On one idle machine, with 2,000 registers of 300 pages, a batch of 300,000 was safe after 0.2 to 0.5 s if sorted, and 0.4 to 0.8 s in the worst order tried. That includes its two syncs, of about 15 ms in all. A slower or busy machine can miss the second at that size: another took 0.6 to 1.2 s in the worst order.
+
+### A disk that fails during a run
+The run stops, waits for the publishes under way, and tries once more to record how they ended. If that works, later runs agree with its report. If it doesn't, they may call a register `unknown` that was `published`, `failed` or `held stopped`. The exit code is 5 either way.
+
+### A ledger that's lost during a run
+If the file is moved, removed, replaced or written over, the run stops with exit 5, and writes no more to either file. It confirms that it still has its ledger before each write, each publish call and its report, which has these limits:
+- A run that's only waiting doesn't notice until one of those comes.
+- A change in the instant after it has confirmed is missed until the next time. A publish call can then still begin, or one write can land in a ledger that's being copied over the file, and damage it. Nothing notices a change after the last time.
+- It reads the whole file only before the report. The other times it goes by which file it is, its size and its header.
+- A change that's undone before it next confirms isn't noticed.
+
+### Damage that can't be noticed
+A ledger is refused if it's been cut short anywhere, or if any one of its bytes has changed. The program can't notice these:
+- Between runs, the file or just its 28-byte header is put back to an older copy, or the file is swapped for another ledger.
+- Bytes are added at the end. They seem to be a write that a crash interrupted, and are ignored.
+- Wider damage happens to keep the 32-bit checksum, about one time in four billion, or an edit is made to keep it.
+
+### How long a stop takes
+After a stop, the program ends at once, or within one deadline plus 200 ms if a publish is under way. But it still has to finish any parsing, batch or judging that it has begun, and then to record its work and print the whole report. These take time in proportion to their size. Here are the times from a stop to the end, with no ledger and into a pipe on one machine. Another took 200 ms over the second row.
 
 | The run | Time |
 |-|-:|
@@ -108,15 +167,31 @@ After a stop, the program still has to finish parsing the scenario and the ledge
 | 1000 registers of 9999 pages, none delivered | 290 ms |
 | A stop early in one batch of a million deliveries | 1 s |
 
-## Where things are
+## Working on it
+Run `stet test` as you work. A change has to pass `stet prove --thorough` and `stet test --thorough --scripts`. Keep `--thorough` with `--scripts`, since a development build prints an extra line that fails test/failing_disk.py.
+
 | In src/ | What it has |
 |-|-|
-| checks, judging, schedule | The functions of P1, P2 and P3, and the ready queue |
-| register, intake | The state of one register and of the whole run, with no waiting, and most of the claims |
-| history | The entries that carry over, and the state that they add up to |
-| ledger | The file that holds those entries, and whether FILE still leads to it |
-| proofs/ | Lemmas |
-| runner | The tasks that make the calls, with their deadlines and cancels, and the one that records |
-| outside | The port through which every call goes |
+| main, options, limits, report, exit_codes | The command line and the output |
 | scenario, player | The scenario's format, and the stand-in that real devices would replace |
-| main, options, limits, report | The command line and the output |
+| outside, call | The port through which every call goes, and the calls that take up a worker |
+| start | The state that a run begins in |
+| runner | The tasks that make the calls, with their deadlines and cancels, and the one that records |
+| intake, intake/, proofs/ | The state of the whole run, with no waiting, and most of the claims |
+| register, checks, judging | One register's scans and checks, what a new scan resets, and its verdict |
+| schedule, ready_checks | The queue of ready work, and which checks go in it |
+| history, backlog | The entries that carry over, what they add up to, and those not yet recorded |
+| recorder, ledger | Which entries are kept, and the file that keeps them safely |
+| end_to_end/, model.tests | Tests of whole runs, by subject, and the plain model |
+
+| Script | What it does with the built program |
+|-|-|
+| test/run.sh | It tries the exit codes and signals. |
+| test/large.sh | It runs 200,000 registers, and registers of 9999 pages. |
+| test/stop.py | It times stops, in runs of up to 100,000 pages and 20,000 registers. |
+| test/ledger.py | It uses the largest ledger, and killed, full and lost ones. |
+| test/odd_files.py | It gives terminals, pipes, sockets and devices as the ledger. |
+| test/failing_disk.py | It fails each system call on the ledger. It's skipped without strace. |
+| slow/one_second.py | It times the second that a kill may lose. It needs an idle machine, so run it by hand. |
+
+The Python scripts share test/harness.py.
