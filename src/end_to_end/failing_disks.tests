@@ -97,7 +97,8 @@ test "a run that ends abruptly keeps what it did a second before" with scenarios
 
 test "whatever fails, the next run opens the ledger, and finds the batch whole or not at all"
     with scenarios {
-  with_scenario(three_scans(1), () => {
+  ending = each("", "batch 0 silence\nstop 100")
+  with_scenario(three_scans(1) + ending, () => {
     first = simulate(() => run_command("--ledger my.ledger --workers 1 s.txt"))
     failures = "publish ash 0 fail\npublish bay 0 fail\npublish cob 0 fail\n"
     next = run_next("--tries 1", three_registers + failures)

@@ -198,7 +198,8 @@ test "whatever fails, a scenario's recounts are all made or none, and keep the e
       "register ash 2\nregister bay 3\nbatch 0 ok ash:1:a bay:1:b\nlook b 0 fail\nlook b 0 reject"
     expect run_next("", scenario).exit_code == 1
     before = run_next("", "")
-    write_file("s.txt", "recount ash 3\nrecount bay 1\nbatch 0 silence\nstop 100")
+    feed = each("batch 0 silence", "batch 0 fail\nbatch 0 silence")
+    write_file("s.txt", "recount ash 3\nrecount bay 1\n{feed}\nstop 100")
     first = simulate(() => run_command("--ledger my.ledger s.txt"))
     stdout = """
       ash: held missing 2,3
